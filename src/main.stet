@@ -1,0 +1,30 @@
+// A server that checks whether DNA samples can share a sequencing run, and divides them among
+// lanes. README.md describes its protocol.
+import cli
+import net
+import tasks
+import server/listener
+import ./sequencer { LaneCount, Reads, Sequencer, TagLength }
+import ./talk
+
+data Options is cli.Cli {
+  listen: net.Address,                 // where scientists connect
+  lanes: LaneCount = 8,                // the number of lanes in a run
+  lane_capacity: Reads = 400_000_000,  // the number of reads that one lane gives
+  max_tag_length: TagLength = 32,      // the most letters of a tag that the machine can read
+}
+
+// The exit code is 2 for a bad option, and 1 for any other failure.
+fn main() {
+  Options { listen: address, lanes, lane_capacity, max_tag_length } = cli.read<Options>("pool")
+  machine = Sequencer { lanes, lane_capacity, max_tag_length }
+  has_listened = listener.serve(
+    address.host,
+    address.port,
+    talk.options,
+    port => Console.line("listening on {address.line_with_port(port)}"),
+    connection => talk.handle_connection(edit connection, machine),
+    talk.send_goodbye,
+  )
+  if not has_listened { tasks.quit(1) }
+}

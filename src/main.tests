@@ -1,0 +1,96 @@
+// These tests run the real main on a simulated network and clock.
+import server/scenarios { checkpoint, send_sigterm, wait, write_bytes }
+
+const greeting = "OK ready lanes=2 lane-capacity=100 max-tag-length=12\n"
+
+fn with_server(scenario: fn()) {
+  flags = "--listen 127.0.0.1:8090 --lanes 2 --lane-capacity 100 --max-tag-length 12"
+  scenarios.run(main, settings: flags.words().list(), scenario)
+}
+
+// Sends a line on the named connection, which stays open, and returns what arrives within a second.
+fn ask(connection: Str, line: Str) -> Text {
+  write_bytes(connection, "{line}\n", 1s).bytes().utf8_lossy()
+}
+
+fn receive(connection: Str) -> Text { write_bytes(connection, "", 1s).bytes().utf8_lossy() }
+
+// Connects, and agrees to read eight letters with one misread.
+fn begin(connection: Str) {
+  expect ask(connection, "SETTINGS 8 1") == "{greeting}OK agreed tag-length=8 mismatches=1\n"
+}
+
+// ## The connection
+
+test "QUIT closes the connection" with scenarios {
+  with_server(() => {
+    reply = write_bytes("ann", "\r\nquit\r\nSETTINGS 8 1\r\n", 1s)
+    expect reply.bytes() == "{greeting}OK bye\n"
+    expect reply.is_closed()
+  })
+}
+
+test "a stranger's bad line closes the connection" with scenarios {
+  with_server(() => {
+    unknown = write_bytes("mail", "EHLO there\nSETTINGS 8 1\n", 1s)
+    expect unknown.bytes() == "{greeting}ERR unknown-command\n"
+    expect unknown.is_closed()
+
+    long = write_bytes("noise", "{"x".repeat(2000)}\nSETTINGS 8 1\n", 1s)
+    expect long.bytes() == "{greeting}ERR line-too-long\n"
+    expect long.is_closed()
+  })
+}
+
+test "once settings are agreed, a bad line is only refused" with scenarios {
+  with_server(() => {
+    begin("ann")
+    expect ask("ann", "SETINGS 8 1") == "ERR unknown-command\n"
+    expect ask("ann", "x".repeat(2000)) == "ERR line-too-long\n"
+    expect write_bytes("ann", [0xff, '\n'], 1s).bytes() == "ERR unknown-command\n"
+    expect ask("ann", "QUIT now") == "ERR usage QUIT\n"
+    expect ask("ann", "QUIT") == "OK bye\n"
+  })
+}
+
+test "a scientist may think for half an hour" with scenarios {
+  with_server(() => {
+    begin("ann")
+    wait(29m)
+    expect receive("ann") == ""
+    wait(2m)
+    expect receive("ann") == "ERR idle\n"
+  })
+}
+
+test "a shutdown doesn't wait for an idle client" with scenarios {
+  with_server(() => {
+    begin("ann")
+    since = checkpoint()
+    send_sigterm()
+    expect since.exit_codes() == [0]
+    expect checkpoint().at - since.at < 1000
+    expect receive("ann") == "ERR shutting-down\n"
+  })
+}
+
+// ## Negotiation
+
+test "settings that can't be met get a counteroffer, which can be taken up" with scenarios {
+  with_server(() => {
+    expect receive("ann") == greeting
+    expect ask("ann", "SETTINGS 13 1") == "ERR counteroffer tag-length=12 mismatches=1\n"
+    expect ask("ann", "SETTINGS 8 4") == "ERR counteroffer tag-length=8 mismatches=3\n"
+    expect ask("ann", "SETTINGS 999 999") == "ERR counteroffer tag-length=12 mismatches=5\n"
+    expect ask("ann", "SETTINGS 12 5") == "OK agreed tag-length=12 mismatches=5\n"
+  })
+}
+
+test "settings have to be two numbers in range" with scenarios {
+  with_server(() => {
+    expect ask("ann", "SETTINGS 8") == "{greeting}ERR usage SETTINGS tag-length mismatches\n"
+    for numbers in ["0 0", "8 -1", "eight 1", "8 1.5", "99999999999999999999 1"] {
+      expect ask("ann", "SETTINGS {numbers}").starts_with("ERR bad-settings ")
+    }
+  })
+}

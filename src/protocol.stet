@@ -1,0 +1,33 @@
+// Parses a line into a command. Every value's range is checked here, where it comes in.
+import ./refusal { Refusal }
+import ./sequencer { Proposal }
+
+pub type Command = settings(Proposal) | quit
+
+// Each command's first word, and what follows it.
+table Verb | arguments: Str {
+  settings | "tag-length mismatches"
+  quit     | ""
+}
+
+fn Verb.usage(self) -> Text { "{@name.upper_ascii()} {@arguments}".trim() }
+
+pub fn parse(line: [u8]) -> Command {
+  text = line.utf8_lossy()
+  words = text.words().list()
+  first = words.first() else fail Refusal.unknown_command
+  verb = Verb.from_name(first.lower_ascii()) else fail Refusal.unknown_command
+  match (verb, words[1..]) {
+    (:settings, [tag_length, mismatches]) => {
+      :settings(parse_proposal(tag_length, mismatches) else fail Refusal.bad_settings)
+    }
+    (:quit, []) => :quit
+    else => fail Refusal.usage(verb.usage())
+  }
+}
+
+fn parse_proposal(length_word: Str, mismatches_word: Str) -> Proposal? {
+  tag_length = try length_word.to_int()
+  mismatches = try mismatches_word.to_int()
+  if tag_length >= 1 and mismatches >= 0 { Proposal { tag_length, mismatches } } else { none }
+}

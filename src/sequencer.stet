@@ -1,0 +1,38 @@
+// The institute's machine, and the settings that a scientist can agree on for it.
+
+pub const max_tag_length = 32
+pub const max_lanes = 64
+pub const max_reads = 1_000_000_000_000_000
+
+pub type TagLength = Int where 1 <= it <= max_tag_length
+pub type LaneCount = Int where 1 <= it <= max_lanes
+
+// An amount of data, as a number of reads.
+pub type Reads = Int where 1 <= it <= max_reads
+
+pub data Sequencer { lanes: LaneCount, lane_capacity: Reads, max_tag_length: TagLength }
+
+// How many letters of each tag are read, and how many of them may be misread. If half of them
+// could be, no two tags could be told apart.
+pub data Settings { tag_length: TagLength, mismatches: Size } where 2 * mismatches < tag_length
+
+// What a scientist asks for, which may be more than the machine can do.
+pub data Proposal { tag_length: Int, mismatches: Int } where tag_length >= 1 and mismatches >= 0
+
+pub type Answer = agreed(Settings) | counteroffer(Settings)
+
+// Agrees to a proposal, or else offers the nearest settings that it would agree to.
+pub fn Sequencer.negotiate(self, proposal: Proposal) -> Answer {
+  claim (result is :agreed(_)) == (2 * proposal.mismatches < proposal.tag_length <= @max_tag_length)
+  claim match result {
+    :agreed(settings) =>
+      settings.tag_length == proposal.tag_length and settings.mismatches == proposal.mismatches
+    :counteroffer(settings) => settings.tag_length <= @max_tag_length
+  }
+
+  tag_length = min(proposal.tag_length, @max_tag_length)
+  mismatches = min(proposal.mismatches, (tag_length - 1) / 2)
+  nearest = Settings { tag_length, mismatches }
+  is_as_asked = tag_length == proposal.tag_length and mismatches == proposal.mismatches
+  if is_as_asked { :agreed(nearest) } else { :counteroffer(nearest) }
+}

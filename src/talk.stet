@@ -1,0 +1,54 @@
+// Handles one connection: it reads each line, and sends the reply.
+import net
+import tasks
+import server/listener
+import ./dialogue { Dialogue }
+import ./protocol
+import ./refusal { Refusal }
+import ./sequencer { Sequencer }
+
+const max_line_size = 1024
+
+pub const options: listener.Options = listener.Options {
+  idle_timeout: 30m,  // A person may be reading a sheet, and a submission ends with its connection.
+  read_timeout: 60s,
+  shutdown_timeout: 4s,
+  files_per_connection: 0,
+  limits: tasks.Limits { cpu: :per_slice(10s), memory: 1 << 20 },
+}
+
+pub fn handle_connection(edit connection: listener.Connection, machine: Sequencer) {
+  var session = Dialogue(machine)
+  connection.send(session.greeting())
+  loop {
+    connection.mark_idle()  // A shutdown doesn't wait for a connection that is between requests.
+    line = connection.read_line(max_line_size) catch :too_long {
+      connection.skip_line()
+      connection.send(Refusal.line_too_long.reply())
+      if session.has_begun() { continue } else { return }
+    }
+
+    if line.trim().is_empty() { continue }
+    command = protocol.parse(line) catch refused {
+      connection.send(refused.reply())
+
+      // A stranger may be speaking another protocol, but a typo mustn't cost anyone their pool.
+      if refused is :unknown_command and not session.has_begun() { return }
+      continue
+    }
+
+    reply = session.answer(command) catch refused { refused.reply() }
+    connection.send(reply)
+    if command is :quit { return }
+  }
+}
+
+// The listener calls this whenever a connection ends, unless handle_connection returned normally.
+pub fn send_goodbye(socket: net.Conn, reason: listener.EndReason) {
+  match reason {
+    :full => _ = Net.write(socket, "ERR server-full\n")
+    :idle => _ = Net.write(socket, "ERR idle\n")
+    :draining => _ = Net.write(socket, "ERR shutting-down\n")
+    :too_long | :stopped(_) | :closed | :aborted => {}
+  }
+}
