@@ -1,0 +1,55 @@
+fn tag(word: Str) -> Tag { parse(word) else panic("not a tag") }
+
+fn words_clash(first: Str, second: Str, tag_length: TagLength, mismatches: Size) -> Bool {
+  clash(tag(first), tag(second), Settings { tag_length, mismatches })
+}
+
+expect spell(tag("acGT")) == "ACGT"
+expect tag("A".repeat(32)).size == 32
+expect parse(each("", "ACGN", "ACGU", "AC-GT", "ÄCGT")) is none
+expect parse("A".repeat(33)) is none
+
+test "tags have to differ in more than twice the tolerated letters" {
+  expect words_clash("AAAAAA", "AAAAAA", 6, 0)
+  expect not words_clash("AAAAAA", "AAAAAC", 6, 0)
+  expect words_clash("AAAAAA", "AAAACC", 6, 1)
+  expect not words_clash("AAAAAA", "AAACCC", 6, 1)
+}
+
+test "letters that aren't read don't set tags apart" {
+  expect not words_clash("AAAAAAAA", "AAAAACCC", 8, 1)
+  expect words_clash("AAAAAAAA", "AAAAACCC", 7, 1)
+}
+
+test "a short tag may be followed by anything" {
+  expect words_clash("ACGT", "ACGTCCCC", 8, 0)
+  expect not words_clash("ACGT", "TGCTCCCC", 8, 1)
+}
+
+fn words_of_size(size: Int) -> List<Text> {
+  if size == 0 { return [""] }
+  words_of_size(size - 1).flat_map(start => ["A", "C", "G", "T"].map(last => "{start}{last}"))
+}
+
+fn could_be_read_as(word: Str, letters: Str, mismatches: Int) -> Bool {
+  var misread = 0
+  for at in 0..min(word.size, letters.size) { misread += Int(word[at] != letters[at]) }
+  misread <= mismatches
+}
+
+test "short tags clash exactly when trying every read finds one that fits both" {
+  settings = Settings { tag_length: 3, mismatches: each(0, 1) }
+  reads = words_of_size(3)
+  words = [1, 2, 3, 4].flat_map(size => words_of_size(size))
+  for first in words {
+    near_first = reads.filter(letters => could_be_read_as(first, letters, settings.mismatches))
+    for second in words {
+      near_both =
+        near_first.filter(letters => could_be_read_as(second, letters, settings.mismatches))
+      expect clash(tag(first), tag(second), settings) == not near_both.is_empty()
+      if not near_both.is_empty() {
+        expect near_both.has(spell(ambiguous_read(tag(first), tag(second), settings)))
+      }
+    }
+  }
+}
