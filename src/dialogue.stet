@@ -1,9 +1,12 @@
 // One scientist's dialogue: carries out each command, and words its reply.
 import ./protocol { Command }
 import ./refusal { Refusal }
-import ./sequencer { Proposal, Sequencer, Settings }
+import ./samples { Sample }
+import ./sequencer { Proposal, Sequencer }
+import ./submissions { Submission }
 
-pub type Dialogue { machine: Sequencer, settings: Settings? = none }
+// There's no submission until settings have been agreed.
+pub type Dialogue { machine: Sequencer, submission: Submission? = none }
 
 pub fn Dialogue.new(machine: Sequencer) -> Dialogue { Dialogue { machine } }
 
@@ -12,11 +15,13 @@ pub fn Dialogue.greeting(self) -> Text {
   "OK ready lanes={lanes} lane-capacity={lane_capacity} max-tag-length={max_tag_length}\n"
 }
 
-pub fn Dialogue.has_begun(self) -> Bool { @settings is not none }
+pub fn Dialogue.has_begun(self) -> Bool { @submission is not none }
 
 pub fn Dialogue.answer(edit self, command: Command) -> Text {
   match command {
     :settings(proposal) => @negotiate(proposal)
+    :add(sample) => @add(sample)
+    :remove(name) => @remove(name)
     :quit => "OK bye\n"
   }
 }
@@ -27,6 +32,23 @@ fn Dialogue.negotiate(edit self, proposal: Proposal) -> Text {
     :counteroffer(offer) => fail Refusal.counteroffer(offer)
   }
 
-  @settings = settings
+  if edit @submission is some(submission) {
+    submission.agree(settings)
+  } else {
+    @submission = Submission(settings)
+  }
+
   "OK agreed tag-length={settings.tag_length} mismatches={settings.mismatches}\n"
+}
+
+fn Dialogue.add(edit self, sample: Sample) -> Text {
+  edit submission = @submission else fail Refusal.no_settings
+  submission.add(sample)
+  "OK added {sample.name} samples={submission.pool.size}\n"
+}
+
+fn Dialogue.remove(edit self, name: Str) -> Text {
+  edit submission = @submission else fail Refusal.no_settings
+  submission.remove(name)
+  "OK removed {name} samples={submission.pool.size}\n"
 }

@@ -94,3 +94,43 @@ test "settings have to be two numbers in range" with scenarios {
     }
   })
 }
+
+// ## Samples
+
+test "settings come before samples, and a counteroffer isn't an agreement" with scenarios {
+  with_server(() => {
+    _ = ask("ann", "SETTINGS 13 1")
+    for line in ["ADD liver ACGT 1", "REMOVE liver"] {
+      expect ask("ann", line) == "ERR no-settings send SETTINGS first\n"
+    }
+  })
+}
+
+test "a name is taken until its sample is removed" with scenarios {
+  with_server(() => {
+    begin("ann")
+    expect ask("ann", "ADD liver acgtacgt 10") == "OK added liver samples=1\n"
+    expect ask("ann", "ADD liver TTTTTTTT 10") == "ERR duplicate-name\n"
+    expect ask("ann", "REMOVE lung") == "ERR unknown-sample\n"
+    expect ask("ann", "REMOVE liver") == "OK removed liver samples=0\n"
+    expect ask("ann", "ADD liver TTTTTTTT 10") == "OK added liver samples=1\n"
+  })
+}
+
+test "a malformed sample is refused with its reason" with scenarios {
+  with_server(() => {
+    begin("ann")
+    expect ask("ann", "ADD liver ACGT") == "ERR usage ADD name tag reads\n"
+    for name in ["a,b", "=A1", "-A1", "lëver", "x".repeat(65)] {
+      expect ask("ann", "ADD {name} ACGT 1").starts_with("ERR bad-name ")
+    }
+
+    expect ask("ann", "ADD liver ACGN 1").starts_with("ERR bad-tag ")
+    for reads in ["0", "-1", "5M", "1000000000000001", "99999999999999999999"] {
+      expect ask("ann", "ADD liver ACGT {reads}").starts_with("ERR bad-reads ")
+    }
+
+    name = "x".repeat(64)
+    expect ask("ann", "ADD {name} ACGT 1000000000000000") == "OK added {name} samples=1\n"
+  })
+}

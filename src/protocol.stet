@@ -1,12 +1,16 @@
 // Parses a line into a command. Every value's range is checked here, where it comes in.
 import ./refusal { Refusal }
-import ./sequencer { Proposal }
+import ./samples { Name, Sample }
+import ./sequencer { Proposal, Reads }
+import ./tags
 
-pub type Command = settings(Proposal) | quit
+pub type Command = settings(Proposal) | add(Sample) | remove(name: Text) | quit
 
 // Each command's first word, and what follows it.
 table Verb | arguments: Str {
   settings | "tag-length mismatches"
+  add      | "name tag reads"
+  remove   | "name"
   quit     | ""
 }
 
@@ -21,6 +25,8 @@ pub fn parse(line: [u8]) -> Command {
     (:settings, [tag_length, mismatches]) => {
       :settings(parse_proposal(tag_length, mismatches) else fail Refusal.bad_settings)
     }
+    (:add, [name, tag, reads]) => :add(parse_sample(name, tag, reads))
+    (:remove, [name]) => :remove(name)
     (:quit, []) => :quit
     else => fail Refusal.usage(verb.usage())
   }
@@ -31,3 +37,13 @@ fn parse_proposal(length_word: Str, mismatches_word: Str) -> Proposal? {
   mismatches = try mismatches_word.to_int()
   if tag_length >= 1 and mismatches >= 0 { Proposal { tag_length, mismatches } } else { none }
 }
+
+fn parse_sample(name: Str, tag: Str, reads: Str) -> Sample {
+  Sample {
+    name: Name.of(name) else fail Refusal.bad_name,
+    tag: tags.parse(tag) else fail Refusal.bad_tag,
+    reads: parse_reads(reads) else fail Refusal.bad_reads,
+  }
+}
+
+fn parse_reads(word: Str) -> Reads? { Reads.of(try word.to_int()) }
