@@ -1,6 +1,8 @@
 // One scientist's dialogue: carries out each command, and words its reply.
+import cores
 import ./protocol { Command }
 import ./refusal { Refusal }
+import ./reports
 import ./samples { Sample }
 import ./sequencer { Proposal, Sequencer }
 import ./submissions { Submission }
@@ -22,6 +24,7 @@ pub fn Dialogue.answer(edit self, command: Command) -> Text {
     :settings(proposal) => @negotiate(proposal)
     :add(sample) => @add(sample)
     :remove(name) => @remove(name)
+    :check(name) => @check(name)
     :quit => "OK bye\n"
   }
 }
@@ -51,4 +54,10 @@ fn Dialogue.remove(edit self, name: Str) -> Text {
   edit submission = @submission else fail Refusal.no_settings
   submission.remove(name)
   "OK removed {name} samples={submission.pool.size}\n"
+}
+
+fn Dialogue.check(self, name: Text?) -> Text {
+  submission = @submission else fail Refusal.no_settings
+  only: Size? = if name is some(wanted) { submission.position_of(wanted) } else { none }
+  cores.compute(() => reports.clash_report(submission, only)) else fail Refusal.busy
 }

@@ -20,6 +20,12 @@ fn begin(connection: Str) {
   expect ask(connection, "SETTINGS 8 1") == "{greeting}OK agreed tag-length=8 mismatches=1\n"
 }
 
+fn add_all(connection: Str, samples: [Str]) {
+  for sample in samples {
+    expect ask(connection, "ADD {sample}").starts_with("OK added ")
+  }
+}
+
 // ## The connection
 
 test "QUIT closes the connection" with scenarios {
@@ -100,7 +106,7 @@ test "settings have to be two numbers in range" with scenarios {
 test "settings come before samples, and a counteroffer isn't an agreement" with scenarios {
   with_server(() => {
     _ = ask("ann", "SETTINGS 13 1")
-    for line in ["ADD liver ACGT 1", "REMOVE liver"] {
+    for line in ["ADD liver ACGT 1", "REMOVE liver", "CHECK"] {
       expect ask("ann", line) == "ERR no-settings send SETTINGS first\n"
     }
   })
@@ -132,5 +138,32 @@ test "a malformed sample is refused with its reason" with scenarios {
 
     name = "x".repeat(64)
     expect ask("ann", "ADD {name} ACGT 1000000000000000") == "OK added {name} samples=1\n"
+  })
+}
+
+// ## Clashes
+
+test "CHECK gives each clash's cause, and a read that fits both tags" with scenarios {
+  with_server(() => {
+    begin("ann")
+    expect ask("ann", "CHECK") == "OK clashes=0 listed=0\n"
+    add_all("ann", ["a AAAAAAAA 1", "b AAAAAACC 1", "c GGGGGGGG 1", "d GGGGGGGG 1"])
+    similar = "CLASH a b cause=similar distance=2 read=AAAAAAAC\n"
+    same = "CLASH c d cause=identical distance=0 read=GGGGGGGG\n"
+    expect ask("ann", "CHECK") == "{similar}{same}OK clashes=2 listed=2\n"
+    expect ask("ann", "CHECK c") == "{same}OK clashes=1 listed=1\n"
+    expect ask("ann", "CHECK e") == "ERR unknown-sample\n"
+  })
+}
+
+test "reading fewer letters can make tags clash, and the full tags are kept" with scenarios {
+  with_server(() => {
+    begin("ann")
+    add_all("ann", ["a ACGTAAAA 1", "b ACGTACCC 1"])
+    _ = ask("ann", "SETTINGS 6 1")
+    expect ask("ann", "CHECK")
+      == "CLASH a b cause=shortened distance=1 read=ACGTAA\nOK clashes=1 listed=1\n"
+    _ = ask("ann", "SETTINGS 8 1")
+    expect ask("ann", "CHECK") == "OK clashes=0 listed=0\n"
   })
 }

@@ -4,13 +4,14 @@ import ./samples { Name, Sample }
 import ./sequencer { Proposal, Reads }
 import ./tags
 
-pub type Command = settings(Proposal) | add(Sample) | remove(name: Text) | quit
+pub type Command = settings(Proposal) | add(Sample) | remove(name: Text) | check(name: Text?) | quit
 
 // Each command's first word, and what follows it.
 table Verb | arguments: Str {
   settings | "tag-length mismatches"
   add      | "name tag reads"
   remove   | "name"
+  check    | "[name]"
   quit     | ""
 }
 
@@ -27,6 +28,8 @@ pub fn parse(line: [u8]) -> Command {
     }
     (:add, [name, tag, reads]) => :add(parse_sample(name, tag, reads))
     (:remove, [name]) => :remove(name)
+    (:check, []) => :check(none)
+    (:check, [name]) => :check(name)
     (:quit, []) => :quit
     else => fail Refusal.usage(verb.usage())
   }

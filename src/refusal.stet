@@ -15,6 +15,7 @@ pub type Refusal =
   | duplicate_name
   | too_many_samples
   | unknown_sample
+  | busy
 
 // The reply's first word after ERR is for programs, and the rest explains it.
 pub fn Refusal.reply(self) -> Text {
@@ -32,6 +33,7 @@ pub fn Refusal.reply(self) -> Text {
     :duplicate_name => "duplicate-name"
     :too_many_samples => "too-many-samples"
     :unknown_sample => "unknown-sample"
+    :busy => "busy try again later"
   }
 
   "ERR {explanation}\n"
