@@ -1,0 +1,56 @@
+// One lane of a run. No code can make one that's over capacity or has two confusable samples.
+import ./samples { Sample }
+import ./sequencer { Reads, Settings }
+import ./tags { Base, are_apart }
+
+pub type Lane {
+  pub readonly settings: Settings,
+  pub readonly capacity: Reads,
+  pub readonly members: List<Sample> = [],
+  pub readonly reads: Size = 0,
+}
+  claim @reads == @members.sum(member => member.reads) and @reads <= @capacity
+  claim every j in 0..@members.size {
+    every i in 0..j { are_apart(@members[i].tag, @members[j].tag, @settings) }
+  }
+
+// No possible read lies within the tolerance of two samples in one lane.
+pub proof fn no_read_fits_two_members(lane: Lane, i: Int, j: Int, letters: List<Base>) {
+  require 0 <= i < j < lane.members.size
+  claim not tags.is_ambiguous(letters, lane.members[i].tag, lane.members[j].tag, lane.settings)
+
+  tags.no_read_is_ambiguous(lane.members[i].tag, lane.members[j].tag, lane.settings)
+}
+
+pub fn Lane.new(settings: Settings, capacity: Reads) -> Lane { Lane { settings, capacity } }
+
+pub fn Lane.has_room_for(self, sample: Sample) -> Bool {
+  claim result == (@members.sum(member => member.reads) + sample.reads <= @capacity)
+
+  @reads + sample.reads <= @capacity
+}
+
+pub spec fn Lane.can_take(self, sample: Sample) -> Bool {
+  @reads + sample.reads <= @capacity
+    and every member in @members { are_apart(member.tag, sample.tag, @settings) }
+}
+
+// Returns the position of a member whose tag could be confused with this sample's.
+pub fn Lane.find_clash(self, sample: Sample) -> Size? {
+  claim match result {
+    some(at) => at < @members.size and not are_apart(@members[at].tag, sample.tag, @settings)
+    none => every member in @members { are_apart(member.tag, sample.tag, @settings) }
+  }
+
+  @members.find_where(member => tags.clash(member.tag, sample.tag, @settings))
+}
+
+pub fn Lane.try_add(edit self, sample: Sample) -> Bool {
+  claim result == (old self).can_take(sample)
+  claim if result { @members == old @members + [sample] } else { identical(self, old self) }
+
+  if not @has_room_for(sample) or @find_clash(sample) is not none { return false }
+  @members.push(sample)
+  @reads += sample.reads
+  true
+}

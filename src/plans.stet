@@ -1,0 +1,97 @@
+// A division of samples among lanes.
+import ./lanes { Lane }
+import ./samples { Name, Sample }
+import ./sequencer { Sequencer, Settings }
+import ./tags
+
+pub type Plan {
+  pub readonly machine: Sequencer,
+  pub readonly settings: Settings,
+  pub readonly lanes: List<Lane>,
+  pub readonly returned: List<Sample> = [],
+}
+  claim @lanes.size == @machine.lanes
+  claim every lane in @lanes {
+    lane.settings == @settings and lane.capacity == @machine.lane_capacity
+  }
+  // A sample is returned only if no lane could take it.
+  claim every sample in @returned {
+    every lane in @lanes { not lane.can_take(sample) }
+  }
+
+pub type Reason = too_large | no_room | tag_clash(Name)
+
+pub spec fn Plan.appearances(self, sample: Sample) -> Int {
+  @lanes.sum(lane => lane.members.count_of(sample)) + @returned.count_of(sample)
+}
+
+// Each sample of the pool is in one lane or returned, and there are no others.
+pub spec fn Plan.accounts_for(self, pool: [Sample]) -> Bool {
+  every sample: Sample { @appearances(sample) == pool.count_of(sample) }
+}
+
+pub spec fn can_share_a_lane(pool: [Sample], settings: Settings, machine: Sequencer) -> Bool {
+  pool.sum(sample => sample.reads) <= machine.lane_capacity and every j in 0..pool.size {
+    every i in 0..j { tags.are_apart(pool[i].tag, pool[j].tag, settings) }
+  }
+}
+
+// Puts each sample, in order, in the first lane that can take it.
+pub fn first_fit(pool: [Sample], settings: Settings, machine: Sequencer) -> Plan {
+  claim result.settings == settings and result.machine == machine
+  claim result.accounts_for(pool)
+  claim if can_share_a_lane(pool, settings, machine) { result.lanes[0].members == pool }
+
+  empty_lanes = List.filled(machine.lanes, Lane(settings, machine.lane_capacity))
+  var plan = Plan { machine, settings, lanes: empty_lanes }
+  for at, sample in pool {
+    invariant plan.accounts_for(pool[..at])
+    invariant if can_share_a_lane(pool[..at], settings, machine) {
+      plan.lanes[0].members == pool[..at]
+    }
+
+    plan.place(sample)
+  }
+
+  plan
+}
+
+fn Plan.place(edit self, sample: Sample) {
+  claim every other: Sample {
+    @appearances(other) == (old self).appearances(other) + Int(identical(other, sample))
+  }
+
+  for at in 0..@lanes.size {
+    invariant identical(self, old self)
+    invariant every lane in @lanes[..at] { not lane.can_take(sample) }
+
+    if @lanes[at].try_add(sample) { return }
+  }
+
+  @returned.push(sample)
+}
+
+pub fn Plan.lanes_used(self) -> Size { @lanes.count(lane => not lane.members.is_empty()) }
+
+// Why a sample was returned. This goes by the finished plan, so that nobody is told to change a tag
+// when later samples have taken the room anyway.
+pub fn Plan.reason_for(self, sample: Sample) -> Reason {
+  proved require @returned.has(sample)
+  claim match result {
+    :too_large => sample.reads > @machine.lane_capacity
+    :no_room => sample.reads <= @machine.lane_capacity
+      and every lane in @lanes { not lane.has_room_for(sample) }
+    :tag_clash(name) => any lane in @lanes {
+      lane.has_room_for(sample) and any member in lane.members {
+        member.name == name and not tags.are_apart(member.tag, sample.tag, @settings)
+      }
+    }
+  }
+
+  claim never panics
+
+  if sample.reads > @machine.lane_capacity { return :too_large }
+  roomy = @lanes.first_where(lane => lane.has_room_for(sample)) else return :no_room
+  at = roomy.find_clash(sample) else panic("a lane with room only refuses a clash")
+  :tag_clash(roomy.members[at].name)
+}
