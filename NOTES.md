@@ -18,3 +18,4 @@
 
 ## Other rules
 - A misread letter is one letter read as another. Inserted and dropped letters aren't considered.
+- An empty pool can be reviewed and approved, and its sheet has no rows.

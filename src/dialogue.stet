@@ -19,12 +19,25 @@ pub fn Dialogue.greeting(self) -> Text {
 
 pub fn Dialogue.has_begun(self) -> Bool { @submission is not none }
 
+fn Dialogue.is_approved(self) -> Bool {
+  @submission is some(submission) and submission.stage is :approved(_)
+}
+
 pub fn Dialogue.answer(edit self, command: Command) -> Text {
+  was_approved = @is_approved()
+  reply = @carry_out(command)
+  if was_approved and not @is_approved() { "NOTE approval-canceled\n{reply}" } else { reply }
+}
+
+fn Dialogue.carry_out(edit self, command: Command) -> Text {
   match command {
     :settings(proposal) => @negotiate(proposal)
     :add(sample) => @add(sample)
     :remove(name) => @remove(name)
     :check(name) => @check(name)
+    :review => @review()
+    :approve => @approve()
+    :sheet => @final_sheet()
     :quit => "OK bye\n"
   }
 }
@@ -38,7 +51,7 @@ fn Dialogue.negotiate(edit self, proposal: Proposal) -> Text {
   if edit @submission is some(submission) {
     submission.agree(settings)
   } else {
-    @submission = Submission(settings)
+    @submission = Submission(@machine, settings)
   }
 
   "OK agreed tag-length={settings.tag_length} mismatches={settings.mismatches}\n"
@@ -60,4 +73,22 @@ fn Dialogue.check(self, name: Text?) -> Text {
   submission = @submission else fail Refusal.no_settings
   only: Size? = if name is some(wanted) { submission.position_of(wanted) } else { none }
   cores.compute(() => reports.clash_report(submission, only)) else fail Refusal.busy
+}
+
+fn Dialogue.review(edit self) -> Text {
+  edit submission = @submission else fail Refusal.no_settings
+  submission = cores.compute(() => submission.reviewed()) else fail Refusal.busy
+  if submission.stage is :reviewed(plan) { reports.sheet(plan, :draft) } else { @final_sheet() }
+}
+
+fn Dialogue.approve(edit self) -> Text {
+  edit submission = @submission else fail Refusal.no_settings
+  submission.approve()
+  @final_sheet()
+}
+
+fn Dialogue.final_sheet(self) -> Text {
+  submission = @submission else fail Refusal.no_settings
+  :approved(plan) = submission.stage else fail Refusal.not_approved
+  reports.sheet(plan, :final)
 }

@@ -1,4 +1,5 @@
 // These tests run the real main on a simulated network and clock.
+import tasks
 import server/scenarios { checkpoint, send_sigterm, wait, write_bytes }
 
 const greeting = "OK ready lanes=2 lane-capacity=100 max-tag-length=12\n"
@@ -106,7 +107,7 @@ test "settings have to be two numbers in range" with scenarios {
 test "settings come before samples, and a counteroffer isn't an agreement" with scenarios {
   with_server(() => {
     _ = ask("ann", "SETTINGS 13 1")
-    for line in ["ADD liver ACGT 1", "REMOVE liver", "CHECK"] {
+    for line in ["ADD liver ACGT 1", "REMOVE liver", "CHECK", "REVIEW", "APPROVE", "SHEET"] {
       expect ask("ann", line) == "ERR no-settings send SETTINGS first\n"
     }
   })
@@ -165,5 +166,105 @@ test "reading fewer letters can make tags clash, and the full tags are kept" wit
       == "CLASH a b cause=shortened distance=1 read=ACGTAA\nOK clashes=1 listed=1\n"
     _ = ask("ann", "SETTINGS 8 1")
     expect ask("ann", "CHECK") == "OK clashes=0 listed=0\n"
+  })
+}
+
+// ## Review and approval
+
+const not_reviewed = "ERR not-reviewed send REVIEW first\n"
+const not_approved = "ERR not-approved send REVIEW and then APPROVE\n"
+
+// Returns the final sheet for two samples, which share a lane only if eight letters are read.
+fn approve_a_pair(connection: Str) -> Text {
+  begin(connection)
+  add_all(connection, ["a ACGTAAAA 10", "b ACGTACCC 20"])
+  _ = ask(connection, "REVIEW")
+  sheet = ask(connection, "APPROVE")
+  expect sheet.ends_with("OK final lanes=1 placed=2 returned=0\n")
+  sheet
+}
+
+test "the final sheet is the draft that was reviewed, and has every sample" with scenarios {
+  with_server(() => {
+    begin("ann")
+    add_all("ann", ["a AAAAAAAACC 60", "b AAAAAAAAGG 60", "c AAAAAAAATT 30", "d CCCC 10"])
+    add_all("ann", ["e GGGGGGGG 101", "f TTTTTTTT 100"])
+    expect ask("ann", "APPROVE") == not_reviewed
+
+    draft = """
+      [Header]
+      Status,draft
+      TagLength,8
+      Mismatches,1
+      [Data]
+      Lane,Sample_ID,Index,Reads
+      1,a,AAAAAAAA,60
+      1,d,CCCC,10
+      2,b,AAAAAAAA,60
+      [Returned]
+      Reason,Sample_ID,Clashes_With
+      tag-clash,c,a
+      too-large,e,
+      no-room,f,
+      OK draft lanes=2 placed=3 returned=3
+
+      """
+    expect ask("ann", "REVIEW") == draft
+    expect ask("ann", "SHEET") == not_approved
+    for line in ["APPROVE", "SHEET", "APPROVE", "REVIEW"] {
+      expect ask("ann", line) == draft.replace("draft", "final")
+    }
+  })
+}
+
+test "any change cancels an approval, and says so" with scenarios {
+  change = each("SETTINGS 7 1", "SETTINGS 9 1", "SETTINGS 8 0", "ADD c TTTT 1", "REMOVE a")
+  with_server(() => {
+    _ = approve_a_pair("ann")
+    expect ask("ann", change).starts_with("NOTE approval-canceled\nOK ")
+    expect ask("ann", "SHEET") == not_approved
+    expect ask("ann", "APPROVE") == not_reviewed
+  })
+}
+
+test "changing the settings back restores neither an approval nor a review" with scenarios {
+  with_server(() => {
+    _ = approve_a_pair("ann")
+    _ = ask("ann", "SETTINGS 6 1")
+    expect ask("ann", "REVIEW").contains("1,a,ACGTAA,10\n2,b,ACGTAC,20\n")
+    expect ask("ann", "SETTINGS 8 1") == "OK agreed tag-length=8 mismatches=1\n"
+    expect ask("ann", "SHEET") == not_approved
+    expect ask("ann", "APPROVE") == not_reviewed
+  })
+}
+
+test "a command that changes nothing keeps an approval" with scenarios {
+  with_server(() => {
+    sheet = approve_a_pair("ann")
+    for line in ["SETTINGS 8 1", "SETTINGS 13 1", "ADD a TTTT 1", "REMOVE c", "CHECK", "OOPS"] {
+      expect not ask("ann", line).starts_with("NOTE")
+      expect ask("ann", "SHEET") == sheet
+    }
+  })
+}
+
+test "an empty pool has an empty sheet" with scenarios {
+  with_server(() => {
+    begin("ann")
+    expect ask("ann", "REVIEW").ends_with("OK draft lanes=0 placed=0 returned=0\n")
+    expect ask("ann", "APPROVE").ends_with("OK final lanes=0 placed=0 returned=0\n")
+  })
+}
+
+test "scientists who submit at once each get a sheet of their own" with scenarios {
+  with_server(() => {
+    replies = simulate(only: [], () => tasks.map_index(3, i => {
+      ask("client-{i}", "SETTINGS {i + 1} 0\nADD a ACGT 100\nREVIEW\nAPPROVE")
+    }))
+
+    for i, tag in ["A", "AC", "ACG"] {
+      expect replies[i].contains("Reads\n1,a,{tag},100\n[Returned]")
+      expect replies[i].ends_with("OK final lanes=1 placed=1 returned=0\n")
+    }
   })
 }

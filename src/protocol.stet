@@ -4,7 +4,15 @@ import ./samples { Name, Sample }
 import ./sequencer { Proposal, Reads }
 import ./tags
 
-pub type Command = settings(Proposal) | add(Sample) | remove(name: Text) | check(name: Text?) | quit
+pub type Command =
+  | settings(Proposal)
+  | add(Sample)
+  | remove(name: Text)
+  | check(name: Text?)
+  | review
+  | approve
+  | sheet
+  | quit
 
 // Each command's first word, and what follows it.
 table Verb | arguments: Str {
@@ -12,6 +20,9 @@ table Verb | arguments: Str {
   add      | "name tag reads"
   remove   | "name"
   check    | "[name]"
+  review   | ""
+  approve  | ""
+  sheet    | ""
   quit     | ""
 }
 
@@ -30,6 +41,9 @@ pub fn parse(line: [u8]) -> Command {
     (:remove, [name]) => :remove(name)
     (:check, []) => :check(none)
     (:check, [name]) => :check(name)
+    (:review, []) => :review
+    (:approve, []) => :approve
+    (:sheet, []) => :sheet
     (:quit, []) => :quit
     else => fail Refusal.usage(verb.usage())
   }

@@ -15,6 +15,8 @@ pub type Refusal =
   | duplicate_name
   | too_many_samples
   | unknown_sample
+  | not_reviewed
+  | not_approved
   | busy
 
 // The reply's first word after ERR is for programs, and the rest explains it.
@@ -33,6 +35,8 @@ pub fn Refusal.reply(self) -> Text {
     :duplicate_name => "duplicate-name"
     :too_many_samples => "too-many-samples"
     :unknown_sample => "unknown-sample"
+    :not_reviewed => "not-reviewed send REVIEW first"
+    :not_approved => "not-approved send REVIEW and then APPROVE"
     :busy => "busy try again later"
   }
 

@@ -1,5 +1,6 @@
 // Writes the replies that have many lines.
 import ./clashes
+import ./plans { Plan, Reason }
 import ./samples { Sample }
 import ./sequencer { Settings }
 import ./submissions { Submission, max_samples }
@@ -24,4 +25,37 @@ fn clash_line(first: Sample, second: Sample, settings: Settings) -> Text {
   distance = tags.distance(first.tag, second.tag, settings.tag_length)
   example = tags.spell(tags.ambiguous_read(first.tag, second.tag, settings))
   "CLASH {first.name} {second.name} cause={cause.name} distance={distance} read={example}\n"
+}
+
+pub type SheetStatus = draft | final
+
+// The sample sheet, as CSV in three sections. None of its values can need quoting.
+pub fn sheet(plan: Plan, status: SheetStatus) -> Text {
+  Settings { tag_length, mismatches } = plan.settings
+  var text = "[Header]\nStatus,{status.name}\nTagLength,{tag_length}\nMismatches,{mismatches}\n"
+
+  text.add("[Data]\nLane,Sample_ID,Index,Reads\n")
+  var placed = 0
+  for at, lane in plan.lanes {
+    for member in lane.members {
+      tag_as_read = tags.spell(member.tag.first_items(tag_length))
+      text.add("{at + 1},{member.name},{tag_as_read},{member.reads}\n")
+      placed += 1
+    }
+  }
+
+  text.add("[Returned]\nReason,Sample_ID,Clashes_With\n")
+  for sample in plan.returned { text.add(returned_row(sample, plan.reason_for(sample))) }
+
+  totals = "lanes={plan.lanes_used()} placed={placed} returned={plan.returned.size}"
+  text + "OK {status.name} {totals}\n"
+}
+
+// The reason comes first, so that a sample named OK can't look like the end of the reply.
+fn returned_row(sample: Sample, reason: Reason) -> Text {
+  match reason {
+    :too_large => "too-large,{sample.name},\n"
+    :no_room => "no-room,{sample.name},\n"
+    :tag_clash(other) => "tag-clash,{sample.name},{other}\n"
+  }
 }

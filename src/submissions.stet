@@ -1,18 +1,40 @@
-// One scientist's settings and samples, and the rules for changing them.
+// One scientist's settings, samples and approval, and the rules for changing them.
+import ./plans { Plan }
 import ./refusal { Refusal }
 import ./samples { Sample }
-import ./sequencer { Settings }
+import ./sequencer { Sequencer, Settings }
 
 pub const max_samples = 4096
 
-pub type Submission { pub readonly settings: Settings, pub readonly pool: List<Sample> = [] }
+pub type Stage = submitting | reviewed(Plan) | approved(Plan)
+
+pub type Submission {
+  pub readonly machine: Sequencer,
+  pub readonly settings: Settings,
+  pub readonly pool: List<Sample> = [],
+  pub readonly stage: Stage = :submitting,
+}
   claim @pool.size <= max_samples
   // A name on a sheet stands for just one sample.
   claim every i, first in @pool {
     every j, second in @pool { i == j or first.name != second.name }
   }
+  // A plan is always for the settings and the samples as they stand.
+  claim if @stage is :reviewed(plan) | :approved(plan) {
+    plan.machine == @machine and plan.settings == @settings and plan.accounts_for(@pool)
+  }
+  // Any change cancels the review and the approval.
+  claim every method {
+    if @settings != old @settings or @pool != old @pool { @stage is :submitting }
+  }
+  // Nothing else brings an approval back, not even undoing the change.
+  claim every method except [approve] {
+    if @stage is :approved(_) { identical(@stage, old @stage) }
+  }
 
-pub fn Submission.new(settings: Settings) -> Submission { Submission { settings } }
+pub fn Submission.new(machine: Sequencer, settings: Settings) -> Submission {
+  Submission { machine, settings }
+}
 
 pub fn Submission.position_of(self, name: Str) -> Size {
   @pool.find_where(sample => sample.name == name) else fail Refusal.unknown_sample
@@ -21,7 +43,9 @@ pub fn Submission.position_of(self, name: Str) -> Size {
 pub fn Submission.agree(edit self, settings: Settings) {
   claim @settings == settings and @pool == old @pool
 
+  if settings == @settings { return }
   @settings = settings
+  @stage = :submitting
 }
 
 pub fn Submission.add(edit self, take sample: Sample) {
@@ -33,6 +57,34 @@ pub fn Submission.add(edit self, take sample: Sample) {
   if @pool.any(other => other.name == sample.name) { fail Refusal.duplicate_name }
   if @pool.size >= max_samples { fail Refusal.too_many_samples }
   @pool.push(sample)
+  @stage = :submitting
 }
 
-pub fn Submission.remove(edit self, name: Str) { _ = @pool.remove(@position_of(name)) }
+pub fn Submission.remove(edit self, name: Str) {
+  _ = @pool.remove(@position_of(name))
+  @stage = :submitting
+}
+
+// Returns this submission with a plan. It doesn't edit in place, so that it can run on another
+// core.
+pub fn Submission.reviewed(self) -> Submission {
+  claim result.settings == @settings and result.pool == @pool
+  claim if @stage is :submitting { result.stage is :reviewed(_) } else { identical(result, self) }
+
+  if @stage is not :submitting { return self }
+  Submission { ..self, stage: :reviewed(plans.first_fit(@pool, @settings, @machine)) }
+}
+
+pub fn Submission.approve(edit self) {
+  // What's approved is the plan that was reviewed.
+  claim match old @stage {
+    :submitting => fails and @stage is :submitting
+    :reviewed(plan) | :approved(plan) => succeeds and identical(@stage, :approved(plan))
+  }
+
+  match @stage {
+    :submitting => fail Refusal.not_reviewed
+    :reviewed(plan) => @stage = :approved(plan)
+    :approved(_) => {}
+  }
+}
