@@ -19,3 +19,4 @@
 ## Other rules
 - A misread letter is one letter read as another. Inserted and dropped letters aren't considered.
 - An empty pool can be reviewed and approved, and its sheet has no rows.
+- The same pool always gets the same plan. The plan that takes the samples in the order submitted is kept unless another is better.

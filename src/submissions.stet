@@ -1,4 +1,5 @@
 // One scientist's settings, samples and approval, and the rules for changing them.
+import ./planner
 import ./plans { Plan }
 import ./refusal { Refusal }
 import ./samples { Sample }
@@ -72,7 +73,7 @@ pub fn Submission.reviewed(self) -> Submission {
   claim if @stage is :submitting { result.stage is :reviewed(_) } else { identical(result, self) }
 
   if @stage is not :submitting { return self }
-  Submission { ..self, stage: :reviewed(plans.first_fit(@pool, @settings, @machine)) }
+  Submission { ..self, stage: :reviewed(planner.divide(@pool, @settings, @machine)) }
 }
 
 pub fn Submission.approve(edit self) {

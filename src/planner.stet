@@ -1,0 +1,47 @@
+// Chooses a plan for a pool. Every candidate is just an order of the samples, and `first_fit` turns
+// any order into a safe plan.
+import ./plans { Plan, first_fit }
+import ./samples { Sample }
+import ./search { Cost, Division }
+import ./sequencer { Sequencer, Settings }
+
+pub fn divide(pool: [Sample], settings: Settings, machine: Sequencer) -> Plan {
+  claim result.settings == settings and result.machine == machine
+  claim result.accounts_for(pool)
+  claim if plans.can_share_a_lane(pool, settings, machine) { result.lanes[0].members == pool }
+
+  var best = first_fit(pool, settings, machine)
+  if best.lanes[0].members.size == pool.size { return best }
+
+  // Largest first packs lanes tightly, and smallest first returns few when there isn't room for
+  // all.
+  keep_better(edit best, first_fit(pool.sorted_by(sample => -sample.reads), settings, machine))
+  keep_better(edit best, first_fit(pool.sorted_by(sample => sample.reads), settings, machine))
+  if search.improve(pool, settings, machine, cost_of(best)) is some(division) {
+    keep_better(edit best, first_fit(in_lane_order(pool, division, machine), settings, machine))
+  }
+
+  best
+}
+
+fn cost_of(plan: Plan) -> Cost {
+  Cost { returned: plan.returned.size, lanes: plan.lanes_used() }
+}
+
+fn keep_better(edit best: Plan, take candidate: Plan) {
+  if cost_of(candidate) < cost_of(best) { best = candidate }
+}
+
+// In this order, `first_fit` puts each sample in its proposed lane or an earlier one, so the plan
+// costs no more than the division.
+fn in_lane_order(pool: [Sample], division: Division, machine: Sequencer) -> List<Sample> {
+  claim is_permutation(result, pool)
+
+  var lane_by_name = Map<Text, Int>()  // A submission's names are all different.
+  for at, sample in pool {
+    if division[at] is some(lane) { lane_by_name[sample.name] = lane }
+  }
+
+  // The samples to return come after the last lane's.
+  pool.sorted_by(sample => lane_by_name.get(sample.name) else machine.lanes)
+}

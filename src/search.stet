@@ -1,0 +1,108 @@
+// A branch-and-bound search for a good division of a pool. It only proposes one, so a mistake here
+// could make a plan wasteful, but not unsafe.
+import ./samples { Sample }
+import ./sequencer { Sequencer, Settings }
+import ./tags
+
+// The effort to spend beyond one pass through the pool, counted in samples looked at. It's enough
+// to try every division of ten samples. Unlike a time limit, it gives a pool the same plan every
+// time.
+const backtracking_effort = 1_000_000
+
+// Returning fewer samples matters more than using fewer lanes.
+pub data Cost { returned: Size, lanes: Size }
+
+pub Cost is Ordered
+
+// Each sample's lane, by its position in the pool, or none to return it.
+pub type Division = List<Size?>
+
+type Search {
+  pool: [Sample],
+  settings: Settings,
+  machine: Sequencer,
+  clash_counts: List<Size>,  // for each sample, how many in the pool it clashes with
+  waiting: List<Size>,       // the samples that aren't decided yet
+  division: Division,
+  loads: List<Int>,           // for each lane, the reads that are taken
+  blockers: List<List<Int>>,  // for each waiting sample and lane, how many members it clashes with
+  effort_left: Int,
+  cost_to_beat: Cost,
+  best: Division? = none,
+}
+
+// Returns the best division that it finds, if that costs less than `cost_to_beat`.
+pub fn improve(
+  pool: [Sample],
+  settings: Settings,
+  machine: Sequencer,
+  cost_to_beat: Cost,
+) -> Division? {
+  var search = Search {
+    pool,
+    settings,
+    machine,
+    clash_counts: pool.map(
+      sample => pool.count(other => tags.clash(sample.tag, other.tag, settings))
+    ),
+    waiting: List.filled_by(pool.size, at => at),
+    division: List.filled(pool.size, none),
+    loads: List.filled(machine.lanes, 0),
+    blockers: List.filled(pool.size, List.filled(machine.lanes, 0)),
+    effort_left: pool.size * (pool.size + 1) / 2 + backtracking_effort,
+    cost_to_beat,
+  }
+
+  search.explore(Cost { returned: 0, lanes: 0 })
+  search.best
+}
+
+// Tries the ways to decide the waiting samples, given what the decided ones cost.
+// allow(may-not-terminate): each level takes one sample out of `waiting`.
+fn Search.explore(edit self, cost: Cost) {
+  if not @is_worth_trying(cost) { return }
+  next = @waiting.find_min_by(at => @ease_of_placing(at, cost.lanes)) else {
+    @cost_to_beat = cost
+    @best = @division
+    return
+  }
+
+  @effort_left -= @waiting.size
+  at = @waiting.swap_remove(next)
+
+  // Empty lanes are all alike, so only the first of them is tried.
+  for lane in 0..min(cost.lanes + 1, @machine.lanes) {
+    cost_if_placed = Cost { ..cost, lanes: max(cost.lanes, lane + 1) }
+    if not @fits(at, lane) or not @is_worth_trying(cost_if_placed) { continue }
+    @division[at] = lane
+    @count_member(at, lane, 1)
+    @explore(cost_if_placed)
+    @count_member(at, lane, -1)
+  }
+
+  @division[at] = none
+  @explore(Cost { ..cost, returned: cost.returned + 1 })
+  @waiting.push(at)
+}
+
+fn Search.is_worth_trying(self, cost: Cost) -> Bool { cost < @cost_to_beat and @effort_left > 0 }
+
+fn Search.fits(self, at: Size, lane: Size) -> Bool {
+  @blockers[at][lane] == 0 and @loads[lane] + @pool[at].reads <= @machine.lane_capacity
+}
+
+// The hardest sample goes first: the one with the fewest lanes left, and then the most clashes, the
+// most reads and the earliest place in the pool.
+fn Search.ease_of_placing(self, at: Size, lanes_used: Size) -> (Int, Int, Int, Int) {
+  var choices = 0
+  for lane in 0..lanes_used { choices += Int(@fits(at, lane)) }
+  (choices, -@clash_counts[at], -@pool[at].reads, at)
+}
+
+// Updates a lane's counts as a sample joins it, with a `change` of 1, or leaves it, with -1.
+fn Search.count_member(edit self, at: Size, lane: Size, change: Int) {
+  @loads[lane] += change * @pool[at].reads
+  for other in @waiting {
+    if tags.clash(@pool[at].tag, @pool[other].tag, @settings) { @blockers[other][lane] += change }
+  }
+}
