@@ -14,7 +14,8 @@ pub const options: listener.Options = listener.Options {
   read_timeout: 60s,
   shutdown_timeout: 4s,
   files_per_connection: 0,
-  limits: tasks.Limits { cpu: :per_slice(10s), memory: 1 << 20 },
+  memory_per_connection: 8 << 20,  // Reviewing the largest pool takes about this much.
+  limits: tasks.Limits { cpu: :per_slice(10s), memory: 32 << 20 },
 }
 
 pub fn handle_connection(edit connection: listener.Connection, machine: Sequencer) {

@@ -1,23 +1,71 @@
-// Runs the built server on real sockets. PROGRAM is its path, and PORT is a free port.
+// Sends the built server the largest pools that it takes, several at once. PROGRAM is its path, and
+// PORT is a free port.
 import exec
 import net
 import settings
-import unix
+import tasks
+
+const pool_size = 4096
+
+// Every name and tag is as long as it can be. Tags repeat after `tag_count` samples, as they do
+// when several plates were prepared with the same kit.
+fn add_line(number: Int, tag_count: Int) -> Text {
+  digits = (number % tag_count).to_radix(4, 32)
+  tag = digits.replace("0", "A").replace("1", "C").replace("2", "G").replace("3", "T")
+  "ADD {number.zero_pad(64)} {tag} 1000\n"
+}
+
+// Sends a command, and returns its reply's lines.
+fn ask(client: net.Conn, command: Str) -> List<Text> {
+  client.add(command.bytes)
+  var reply = ""
+  loop {
+    reply.add((client.next() else panic("the server closed the connection")).utf8_lossy())
+    last = reply.lines().last() else continue
+    if reply.ends_with("\n") and (last.starts_with("OK ") or last.starts_with("ERR ")) {
+      return reply.lines().map(line => "{line}")
+    }
+  }
+}
+
+fn check_end(reply: [Text], expected: Str) {
+  last = reply[reply.size - 1]
+  if last != expected { panic("expected {expected}, but got {last}") }
+}
+
+fn submit(port: net.Port, tag_count: Int) {
+  client = net.connect("127.0.0.1", port)
+  check_end(ask(client, "\n"), "OK ready lanes=64 lane-capacity=400000000 max-tag-length=32")
+  check_end(ask(client, "SETTINGS 32 0\n"), "OK agreed tag-length=32 mismatches=0")
+  for number in 0..pool_size { _ = ask(client, add_line(number, tag_count)) }
+  check_end(ask(client, add_line(pool_size, tag_count)), "ERR too-many-samples")
+
+  plates = pool_size / tag_count
+  clashes = tag_count * plates * (plates - 1) / 2
+  check_end(ask(client, "CHECK\n"), "OK clashes={clashes} listed={min(clashes, 4096)}")
+
+  lanes = min(plates, 64)
+  placed = lanes * tag_count
+  totals = "lanes={lanes} placed={placed} returned={pool_size - placed}"
+  check_end(ask(client, "REVIEW\n"), "OK draft {totals}")
+  sheet = ask(client, "APPROVE\n")
+  check_end(sheet, "OK final {totals}")
+
+  names = sheet.filter_map(row => row.split(',').get(1)).filter(name => name.size == 64)
+  if names.size != pool_size or Set.of(names).size != pool_size {
+    panic("the sheet doesn't have each sample once")
+  }
+}
 
 fn main() {
   program = Env.get("PROGRAM") else panic("PROGRAM isn't set")
   port = settings.port("PORT") else panic("PORT isn't set")
-  command = exec.any_program(program, ["--listen", "127.0.0.1:{port}"])
+  command = exec.any_program(program, ["--listen", "127.0.0.1:{port}", "--lanes", "64"])
   :started(server) = exec.start(command, exec.Start { output: :pipe, error: :inherit })
     else panic("the server didn't start")
   if Exec.stream(server, :output)?.next() is none { panic("the server didn't start") }
 
-  client = net.connect("127.0.0.1", port)
-  if not (client.next() else []).starts_with("OK ready") { panic("no greeting") }
+  _ = tasks.map([1, 32, 64, 512, 4096], tag_count => submit(port, tag_count))
 
-  // On Windows, :term is a kill.
-  stopped = exec.stop(server, :term, 10s)
-  if stopped is not :exited(0) and Process.system() is not :windows {
-    panic("the server didn't stop cleanly")
-  }
+  if exec.stop(server, :term, 10s) is not :exited(0) { panic("the server didn't stop cleanly") }
 }
