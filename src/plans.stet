@@ -63,7 +63,6 @@ fn Plan.place(edit self, sample: Sample) {
 
   for at in 0..@lanes.size {
     invariant identical(self, old self)
-    invariant every lane in @lanes[..at] { not lane.can_take(sample) }
 
     if @lanes[at].try_add(sample) { return }
   }

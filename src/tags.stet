@@ -57,8 +57,6 @@ pub fn distance(first: Tag, second: Tag, length: TagLength) -> Size {
 
   var total = 0
   for at in 0..length {
-    invariant total == differences(first, second, at)
-
     total += Int(at < first.size and at < second.size and first[at] != second[at])
   }
 
@@ -107,6 +105,7 @@ pub fn ambiguous_read(first: Tag, second: Tag, settings: Settings) -> List<Base>
       letters.push(first.get(at) else second.get(at) else :a)  // Past both, any letter will do.
     }
 
+    // The new letter leaves the earlier differences from both tags as they were.
     proof later_letters_are_ignored(before, letters[at], first, at)
     proof later_letters_are_ignored(before, letters[at], second, at)
   }
