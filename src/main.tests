@@ -70,6 +70,15 @@ test "a scientist may think for half an hour" with scenarios {
   })
 }
 
+test "a line that's left unfinished gets only a minute" with scenarios {
+  with_server(() => {
+    begin("ann")
+    expect write_bytes("ann", "ADD liver ACGT 1", 1s).bytes() == ""
+    wait(61s)
+    expect receive("ann") == "ERR idle\n"
+  })
+}
+
 test "a shutdown doesn't wait for an idle client" with scenarios {
   with_server(() => {
     begin("ann")

@@ -62,6 +62,8 @@ pub fn Submission.add(edit self, take sample: Sample) {
 }
 
 pub fn Submission.remove(edit self, name: Str) {
+  claim every sample in old @pool { @pool.has(sample) == (sample.name != name) }
+
   _ = @pool.remove(@position_of(name))
   @stage = :submitting
 }
