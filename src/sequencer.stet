@@ -19,6 +19,10 @@ pub data Settings { tag_length: TagLength, mismatches: Size } where 2 * mismatch
 // What a scientist asks for, which may be more than the machine can do.
 pub data Proposal { tag_length: Int, mismatches: Int } where tag_length >= 1 and mismatches >= 0
 
+spec fn Proposal.gap_to(self, settings: Settings) -> Int {
+  (@tag_length - settings.tag_length).abs() + (@mismatches - settings.mismatches).abs()
+}
+
 pub type Answer = agreed(Settings) | counteroffer(Settings)
 
 // Agrees to a proposal, or else offers the nearest settings that it would agree to.
@@ -28,6 +32,16 @@ pub fn Sequencer.negotiate(self, proposal: Proposal) -> Answer {
     :agreed(settings) =>
       settings.tag_length == proposal.tag_length and settings.mismatches == proposal.mismatches
     :counteroffer(settings) => settings.tag_length <= @max_tag_length
+  }
+
+  // No settings that the machine accepts are nearer than the counteroffer. Where there's a tie, it
+  // doesn't offer more letters or more mismatches than were asked for.
+  claim if result is :counteroffer(offer) {
+    offer.tag_length <= proposal.tag_length
+      and offer.mismatches <= proposal.mismatches
+      and every other: Settings {
+        if other.tag_length <= @max_tag_length { proposal.gap_to(offer) <= proposal.gap_to(other) }
+      }
   }
 
   tag_length = min(proposal.tag_length, @max_tag_length)
