@@ -11,6 +11,7 @@ pub type Cause = identical | similar | shortened
 // Counts the pairs that clash, and lists up to `max_listed` of them. With `only`, it looks at just
 // the pairs that include the sample at that position.
 pub fn find(pool: [Sample], settings: Settings, only: Size?, max_listed: Size) -> Findings {
+  claim result.total == count_findings(pool, settings, only, pool.size)
   claim result.listed.size == min(result.total, max_listed)
   claim every pair in result.listed { is_finding(pool, settings, only, pair.0, pair.1) }
   claim if result.total <= max_listed {
@@ -21,8 +22,15 @@ pub fn find(pool: [Sample], settings: Settings, only: Size?, max_listed: Size) -
     }
   }
 
+  // No pair is listed twice.
+  claim every j in 0..result.listed.size {
+    every i in 0..j { result.listed[i] != result.listed[j] }
+  }
+
   var findings = Findings {}
   for second in 0..pool.size {
+    invariant findings.total == count_findings(pool, settings, only, second)
+    invariant every pair in findings.listed { pair.1 < second }
     invariant findings.total > max_listed or every later in 0..second {
       every earlier in 0..later {
         if is_finding(pool, settings, only, earlier, later) {
@@ -34,7 +42,13 @@ pub fn find(pool: [Sample], settings: Settings, only: Size?, max_listed: Size) -
     spec listed_before = findings.listed
     spec total_before = findings.total
     for first in 0..second {
-      invariant findings.total >= total_before
+      invariant findings.total
+        == total_before
+          + range_list(0, first).count(earlier => is_finding(pool, settings, only, earlier, second))
+      invariant every pair in findings.listed {
+        pair.1 < second or (pair.1 == second and pair.0 < first)
+      }
+
       invariant every pair in listed_before { findings.listed.has(pair) }
       invariant findings.total > max_listed or every earlier in 0..first {
         if is_finding(pool, settings, only, earlier, second) {
@@ -65,8 +79,28 @@ spec fn is_finding(
     and not tags.are_apart(pool[first].tag, pool[second].tag, settings)
 }
 
+// The number of findings among the pool's first `size` samples.
+spec fn count_findings(pool: [Sample], settings: Settings, only: Size?, size: Int) -> Int {
+  range_list(0, size).sum(second => {
+    range_list(0, second).count(first => is_finding(pool, settings, only, first, second))
+  })
+}
+
 // Why two tags clash. If they're `:shortened`, reading all of their letters would set them apart.
 pub fn cause(first: Tag, second: Tag, settings: Settings) -> Cause {
+  claim (result is :identical) == (first == second)
+  claim (result is :shortened)
+    == (tags.differences(first, second, first.size) > 2 * settings.mismatches)
+
+  // Shortening is only blamed if both tags have letters that aren't read.
+  claim if result is :shortened and not tags.are_apart(first, second, settings) {
+    settings.tag_length < min(first.size, second.size)
+  }
+
+  proof tags.only_shared_places_differ(first, second, first.size)
+  proof tags.only_shared_places_differ(first, second, settings.tag_length)
+  proof tags.only_shared_places_differ(first, second, max_tag_length)
+
   if first == second { return :identical }
   in_full = Settings { ..settings, tag_length: max_tag_length }
   if tags.clash(first, second, in_full) { :similar } else { :shortened }
