@@ -25,9 +25,14 @@ pub spec fn Plan.appearances(self, sample: Sample) -> Int {
   @lanes.sum(lane => lane.members.count_of(sample)) + @returned.count_of(sample)
 }
 
+pub spec fn Plan.sample_count(self) -> Int {
+  @lanes.sum(lane => lane.members.size) + @returned.size
+}
+
 // Each sample of the pool is in one lane or returned, and there are no others.
 pub spec fn Plan.accounts_for(self, pool: [Sample]) -> Bool {
-  every sample: Sample { @appearances(sample) == pool.count_of(sample) }
+  @sample_count() == pool.size
+    and every sample: Sample { @appearances(sample) == pool.count_of(sample) }
 }
 
 pub spec fn can_share_a_lane(pool: [Sample], settings: Settings, machine: Sequencer) -> Bool {
@@ -57,6 +62,7 @@ pub fn first_fit(pool: [Sample], settings: Settings, machine: Sequencer) -> Plan
 }
 
 fn Plan.place(edit self, sample: Sample) {
+  claim @sample_count() == (old self).sample_count() + 1
   claim every other: Sample {
     @appearances(other) == (old self).appearances(other) + Int(identical(other, sample))
   }

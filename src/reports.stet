@@ -3,6 +3,7 @@ import ./clashes
 import ./plans { Plan, Reason }
 import ./samples { Sample }
 import ./sequencer { Settings }
+import ./sheet_format
 import ./submissions { Submission, max_samples }
 import ./tags
 
@@ -31,13 +32,24 @@ pub type SheetStatus = draft | final
 
 // The sample sheet, as CSV in three sections. None of its values can need quoting.
 pub fn sheet(plan: Plan, status: SheetStatus) -> Text {
+  claim result == sheet_format.sheet_of(plan, status.name)
+
   Settings { tag_length, mismatches } = plan.settings
   var text = "[Header]\nStatus,{status.name}\nTagLength,{tag_length}\nMismatches,{mismatches}\n"
 
   text.add("[Data]\nLane,Sample_ID,Index,Reads\n")
   var placed = 0
+  spec above_data = text
   for at, lane in plan.lanes {
-    for member in lane.members {
+    invariant text == above_data + sheet_format.data_rows(plan, at)
+    invariant placed == plan.lanes[..at].sum(each => each.members.size)
+
+    spec above_lane = text
+    spec placed_before = placed
+    for row, member in lane.members {
+      invariant text == above_lane + sheet_format.lane_rows(at + 1, lane.members[..row], tag_length)
+      invariant placed == placed_before + row
+
       tag_as_read = tags.spell(member.tag.first_items(tag_length))
       text.add("{at + 1},{member.name},{tag_as_read},{member.reads}\n")
       placed += 1
@@ -45,7 +57,12 @@ pub fn sheet(plan: Plan, status: SheetStatus) -> Text {
   }
 
   text.add("[Returned]\nReason,Sample_ID,Clashes_With\n")
-  for sample in plan.returned { text.add(returned_row(sample, plan.reason_for(sample))) }
+  spec above_returned = text
+  for row, sample in plan.returned {
+    invariant text == above_returned + sheet_format.returned_rows(plan, row)
+
+    text.add(returned_row(sample, plan.reason_for(sample)))
+  }
 
   totals = "lanes={plan.lanes_used()} placed={placed} returned={plan.returned.size}"
   text + "OK {status.name} {totals}\n"

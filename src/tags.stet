@@ -16,7 +16,13 @@ pub fn parse(word: Str) -> Tag? {
   Tag.of(bases)
 }
 
-pub fn spell(bases: [Base]) -> Text { bases.map(base => base.letter).join("") }
+pub spec fn spelling(bases: [Base]) -> [u8] { bases.flat_map(base => base.letter.bytes) }
+
+pub fn spell(bases: [Base]) -> Text {
+  claim result == spelling(bases)
+
+  bases.map(base => base.letter).join("")
+}
 
 // ## The rule, in terms of reads
 
