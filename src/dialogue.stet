@@ -4,11 +4,16 @@ import ./protocol { Command }
 import ./refusal { Refusal }
 import ./reports
 import ./samples { Sample }
-import ./sequencer { Proposal, Sequencer }
-import ./submissions { Submission }
+import ./sequencer { Proposal, Sequencer, Settings }
+import ./sheet_format { sheet_of }
+import ./submissions { Stage, Submission, max_samples }
 
 // There's no submission until settings have been agreed.
 pub type Dialogue { machine: Sequencer, submission: Submission? = none }
+  // Plans are for the machine in the greeting, with settings that it can read.
+  claim if @submission is some(submission) {
+    submission.machine == @machine and submission.settings.tag_length <= @machine.max_tag_length
+  }
 
 pub fn Dialogue.new(machine: Sequencer) -> Dialogue { Dialogue { machine } }
 
@@ -24,6 +29,64 @@ fn Dialogue.is_approved(self) -> Bool {
 }
 
 pub fn Dialogue.answer(edit self, command: Command) -> Text {
+  // A valid command is carried out, and a refused one changes nothing.
+  claim succeeds == old @accepts(command) or (fails :busy and command is :check(_) | :review)
+  claim if fails { identical(self, old self) }
+  claim @machine == old @machine
+  claim if command is :settings(asked) and @machine.negotiate(asked) is :counteroffer(nearest) {
+    fails :counteroffer(offer) and offer == nearest
+  }
+
+  // The settings and the samples are those that the scientist last asked for.
+  claim if succeeds and command is :settings(asked) {
+    @settings() is some(settings)
+      and settings.tag_length == asked.tag_length
+      and settings.mismatches == asked.mismatches
+  } else {
+    @settings() == old @settings()
+  }
+
+  claim if succeeds {
+    match command {
+      :add(sample) => @pool() == old @pool() + [sample]
+      :remove(name) => any at, sample in old @pool() {
+        sample.name == name and @pool() == (old @pool()).without(at)
+      }
+      else => @pool() == old @pool()
+    }
+  }
+
+  // Any change cancels a review or an approval, and nothing else does. A plan only comes from
+  // REVIEW, and only APPROVE approves it.
+  claim if succeeds {
+    match (command, old @stage()) {
+      _ if @settings() != old @settings() or @pool() != old @pool() => @stage() is :submitting
+      (:review, :submitting) => @stage() is :reviewed(_)
+      (:approve, :reviewed(plan)) => identical(@stage(), :approved(plan))
+      (_, stage) => identical(@stage(), stage)
+    }
+  }
+
+  // The reply is true of the dialogue as it now stands, and says when an approval has been lost.
+  claim if succeeds {
+    if old @stage() is :approved(_) and @stage() is not :approved(_) {
+      result == "NOTE approval-canceled\n".bytes + @reply_to(command)
+    } else if command is :check(name) {
+      @submission is some(submission)
+        and reports.is_clash_report(result, submission, @position_of(name))
+    } else {
+      result == @reply_to(command)
+    }
+  }
+
+  // Whatever the command, a final sheet is only given for a plan that's approved now.
+  claim if succeeds and result.starts_with("[Header]\nStatus,final") {
+    @stage() is :approved(plan)
+      and result == sheet_of(plan, "final")
+      and @settings() == plan.settings
+      and plan.accounts_for(@pool())
+  }
+
   was_approved = @is_approved()
   reply = @carry_out(command)
   if was_approved and not @is_approved() { "NOTE approval-canceled\n{reply}" } else { reply }
@@ -70,8 +133,15 @@ fn Dialogue.remove(edit self, name: Str) -> Text {
 }
 
 fn Dialogue.check(self, name: Text?) -> Text {
+  claim if succeeds and @submission is some(submission) {
+    reports.is_clash_report(result, submission, @position_of(name))
+  }
+
+  claim if succeeds { not result.starts_with("[Header]") }
+
   submission = @submission else fail Refusal.no_settings
   only: Size? = if name is some(wanted) { submission.position_of(wanted) } else { none }
+  prove only == @position_of(name)
   cores.compute(() => reports.clash_report(submission, only)) else fail Refusal.busy
 }
 
@@ -91,4 +161,50 @@ fn Dialogue.final_sheet(self) -> Text {
   submission = @submission else fail Refusal.no_settings
   :approved(plan) = submission.stage else fail Refusal.not_approved
   reports.sheet(plan, :final)
+}
+
+// ## Terms for the claims on `answer`
+
+spec fn Dialogue.settings(self) -> Settings? { @submission?.settings }
+
+spec fn Dialogue.pool(self) -> [Sample] {
+  if @submission is some(submission) { submission.pool } else { [] }
+}
+
+spec fn Dialogue.stage(self) -> Stage { @submission?.stage else :submitting }
+
+spec fn Dialogue.has_sample(self, name: Str) -> Bool {
+  any sample in @pool() { sample.name == name }
+}
+
+spec fn Dialogue.position_of(self, name: Text?) -> Size? {
+  wanted = try name
+  (try @submission).pool.find_where(sample => sample.name == wanted)
+}
+
+spec fn Dialogue.accepts(self, command: Command) -> Bool {
+  match command {
+    :settings(asked) => 2 * asked.mismatches < asked.tag_length <= @machine.max_tag_length
+    :add(sample) =>
+      @submission is not none and @pool().size < max_samples and not @has_sample(sample.name)
+    :remove(name) | :check(some(name)) => @has_sample(name)
+    :check(none) | :review => @submission is not none
+    :approve => @stage() is not :submitting
+    :sheet => @stage() is :approved(_)
+    :quit => true
+  }
+}
+
+// The reply to a command that has just been carried out, other than CHECK.
+spec fn Dialogue.reply_to(self, command: Command) -> [u8] {
+  match (command, @settings(), @stage()) {
+    (:settings(_), some(settings), _) =>
+      "OK agreed tag-length={settings.tag_length} mismatches={settings.mismatches}\n"
+    (:add(sample), _, _) => "OK added {sample.name} samples={@pool().size}\n"
+    (:remove(name), _, _) => "OK removed {name} samples={@pool().size}\n"
+    (:review, _, :reviewed(plan)) => sheet_of(plan, "draft")
+    (:review | :approve | :sheet, _, :approved(plan)) => sheet_of(plan, "final")
+    (:quit, _, _) => "OK bye\n"
+    else => []
+  }
 }

@@ -11,10 +11,16 @@ import ./tags
 const max_listed_clashes = max_samples
 
 pub fn clash_report(submission: Submission, only: Size?) -> Text {
+  claim is_clash_report(result, submission, only)
+  claim result.starts_with("CLASH ") or result.starts_with("OK clashes=")
+
   pool = submission.pool
   findings = clashes.find(pool, submission.settings, only, max_listed_clashes)
   var report = ""
-  for (first, second) in findings.listed {
+  for row, (first, second) in findings.listed {
+    invariant report == clash_lines(submission, findings.listed[..row])
+    invariant report.is_empty() or report.starts_with("CLASH ")
+
     report.add(clash_line(pool[first], pool[second], submission.settings))
   }
 
@@ -26,6 +32,26 @@ fn clash_line(first: Sample, second: Sample, settings: Settings) -> Text {
   distance = tags.distance(first.tag, second.tag, settings.tag_length)
   example = tags.spell(tags.ambiguous_read(first.tag, second.tag, settings))
   "CLASH {first.name} {second.name} cause={cause.name} distance={distance} read={example}\n"
+}
+
+// Whether `text` says just what `clashes.find` finds in this submission.
+pub spec fn is_clash_report(text: [u8], submission: Submission, only: Size?) -> Bool {
+  findings = clashes.find(submission.pool, submission.settings, only, max_samples)
+  text
+    == clash_lines(submission, findings.listed)
+      + "OK clashes={findings.total} listed={findings.listed.size}\n"
+}
+
+spec fn clash_lines(submission: Submission, pairs: [(Int, Int)]) -> [u8] {
+  pair = pairs.last() else return []
+  first = submission.pool.get(pair.0) else return []
+  second = submission.pool.get(pair.1) else return []
+  settings = submission.settings
+  clash_lines(submission, pairs[..pairs.size - 1])
+    + "CLASH {first.name} {second.name} cause={clashes.cause(first.tag, second.tag, settings).name}"
+    + " distance={tags.differences(first.tag, second.tag, settings.tag_length)} read="
+    + tags.spelling(tags.ambiguous_read(first.tag, second.tag, settings))
+    + "\n"
 }
 
 pub type SheetStatus = draft | final

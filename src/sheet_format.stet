@@ -5,6 +5,8 @@ import ./samples { Sample }
 import ./tags { Base }
 
 pub spec fn sheet_of(plan: Plan, status: Str) -> [u8] {
+  claim "[Header]\nStatus,{status}".bytes.is_prefix_of(result)
+
   header(plan, status)
     + "[Data]\nLane,Sample_ID,Index,Reads\n"
     + data_rows(plan, plan.lanes.size)

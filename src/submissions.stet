@@ -24,6 +24,10 @@ pub type Submission {
   claim if @stage is :reviewed(plan) | :approved(plan) {
     plan.machine == @machine and plan.settings == @settings and plan.accounts_for(@pool)
   }
+  // Samples that can all share one lane aren't split.
+  claim if @stage is :reviewed(plan) | :approved(plan) {
+    if plans.can_share_a_lane(@pool, @settings, @machine) { plan.lanes[0].members == @pool }
+  }
   // Any change cancels the review and the approval.
   claim every method {
     if @settings != old @settings or @pool != old @pool { @stage is :submitting }
