@@ -60,6 +60,30 @@ test "once settings are agreed, a bad line is only refused" with scenarios {
   })
 }
 
+test "a line can have 1,024 bytes, and a longer one isn't carried out" with scenarios {
+  with_server(() => {
+    begin("ann")
+    expect ask("ann", "ADD a ACGT 1".pad_end(1025)) == "ERR line-too-long\n"
+    expect ask("ann", "ADD a ACGT 1".pad_start(2000)) == "ERR line-too-long\n"
+    expect ask("ann", "ADD a ACGT 1".pad_end(1024)) == "OK added a samples=1\n"
+  })
+}
+
+test "a command that arrives in pieces waits for its end" with scenarios {
+  with_server(() => {
+    begin("ann")
+    expect write_bytes("ann", "ADD a ACGT 1", 1s).bytes() == ""
+    expect ask("ann", "00") == "OK added a samples=1\n"
+    expect ask("ann", "REVIEW").contains("\n1,a,ACGT,100\n")
+  })
+}
+
+test "the machine has eight lanes unless the options say otherwise" with scenarios {
+  scenarios.run(main, settings: ["--listen", "127.0.0.1:8090"], () => {
+    expect receive("ann") == "OK ready lanes=8 lane-capacity=400000000 max-tag-length=32\n"
+  })
+}
+
 test "a scientist may think for half an hour" with scenarios {
   with_server(() => {
     begin("ann")
@@ -254,6 +278,16 @@ test "a command that changes nothing keeps an approval" with scenarios {
       expect not ask("ann", line).starts_with("NOTE")
       expect ask("ann", "SHEET") == sheet
     }
+  })
+}
+
+test "a new connection has nothing of an earlier one's" with scenarios {
+  with_server(() => {
+    _ = approve_a_pair("ann")
+    scenarios.close("ann")
+    begin("ann")
+    expect ask("ann", "SHEET") == not_approved
+    expect ask("ann", "ADD a ACGT 1") == "OK added a samples=1\n"
   })
 }
 

@@ -21,6 +21,8 @@ pub type Refusal =
 
 // The reply's first word after ERR is for programs, and the rest explains it.
 pub fn Refusal.reply(self) -> Text {
+  claim result.starts_with("ERR ")
+
   explanation: Text = match self {
     :unknown_command => "unknown-command"
     :line_too_long => "line-too-long"
