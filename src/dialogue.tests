@@ -1,123 +1,145 @@
-// Holds random dialogues, and judges each sheet's text by the spec's words alone.
+// Holds random dialogues, and judges each reply's text.
 import random
+import ./judge { Entry, Judge }
 
-const lane_count = 2
 const capacity = 10
 
-data Entry { tag: Text, reads: Int }
-
-type Model {
-  tag_length: Int = 3,
-  mismatches: Int = 0,
-  entries: Map<Text, Entry> = Map(),
-  is_reviewed: Bool = false,
-  is_approved: Bool = false,
-}
-
-fn Model.note_change(edit self) {
-  @is_reviewed = false
-  @is_approved = false
-}
-
-fn Model.entry(self, name: Str) -> Entry { @entries.get(name) else panic("not submitted") }
-
-fn spelling(number: Int, length: Int) -> Text {
-  number.to_radix(4, length).replace("0", "A").replace("1", "C").replace("2", "G").replace("3", "T")
-}
-
-fn Model.could_be_read_as(self, tag: Str, letters: Str) -> Bool {
-  var misread = 0
-  for at in 0..min(tag.size, letters.size) { misread += Int(tag[at] != letters[at]) }
-  misread <= @mismatches
-}
-
-fn Model.judge(self, sheet: Str) {
-  expect sheet.contains("TagLength,{@tag_length}\nMismatches,{@mismatches}\n")
-  rows = sheet.lines()
-    .map(line => line.split(',').list())
-    .filter(row => row.size > 2 and row[1] != "Sample_ID")
-  expect rows.map(row => "{row[1]}").sorted() == @entries.keys().sorted()
-  expect rows.all(row => row[0] is "1" | "2" | "too-large" | "no-room" | "tag-clash")
-
-  for lane in 1..=lane_count {
-    var members = List<Entry>()
-    for row in rows.filter(row => row[0] == "{lane}") {
-      entry = @entry(row[1])
-      expect row[2] == entry.tag.first_bytes(@tag_length) and row[3] == "{entry.reads}"
-      members.push(entry)
-    }
-
-    expect members.sum(member => member.reads) <= capacity
-    for number in 0..4.pow(@tag_length) {
-      letters = spelling(number, @tag_length)
-      expect members.count(member => @could_be_read_as(member.tag, letters)) <= 1
-    }
-  }
-}
+// Some of these differ only in case, or could be taken for another part of a reply.
+const names: List<Text> = ["a", "A", "a-1", "1", "OK", "ERR", "Sample_ID", "no-room"]
 
 fn Dialogue.say(edit self, line: Str) -> Text {
   @answer(protocol.parse(line)) catch refused { refused.reply() }
 }
 
-test "whatever is said, sheets are safe and complete, and final only while approved" {
-  var rng = random.new(each(0..20)), model = Model {}
+// A dialogue, and what its scientist knows should be true of it.
+type Scientist {
+  session: Dialogue,
+  judge: Judge,
+  draft: Text? = none,
+  is_approved: Bool = false,
+  heard: Text = "",
+}
+
+fn Scientist.new(lane_count: sequencer.LaneCount) -> Scientist {
   var session =
     Dialogue(Sequencer { lanes: lane_count, lane_capacity: capacity, max_tag_length: 4 })
   _ = session.say("SETTINGS 3 0")
+  Scientist { session, judge: Judge { lane_count, capacity, tag_length: 3, mismatches: 0 } }
+}
+
+fn Scientist.say(edit self, line: Str) -> Text {
+  reply = @session.say(line)
+  expect ends_properly(reply)
+  @heard.add(reply)
+  reply
+}
+
+fn ends_properly(reply: Str) -> Bool {
+  lines = reply.lines()
+  end = lines.find_where(line => line.starts_with("OK ") or line.starts_with("ERR "))
+  reply.ends_with("\n") and end == lines.size - 1
+}
+
+fn Scientist.expect_change(edit self, reply: Str, expected: Str) {
+  expect reply == if @is_approved { "NOTE approval-canceled\n{expected}" } else { "{expected}" }
+  @draft = none
+  @is_approved = false
+}
+
+fn Scientist.negotiate(edit self, tag_length: Int, mismatches: Int) {
+  reply = @say("SETTINGS {tag_length} {mismatches}")
+  agreed = "OK agreed tag-length={tag_length} mismatches={mismatches}\n"
+  if tag_length > 4 or 2 * mismatches >= tag_length {
+    expect reply.starts_with("ERR counteroffer ")
+  } else if (tag_length, mismatches) == (@judge.tag_length, @judge.mismatches) {
+    expect reply == agreed
+  } else {
+    @judge = Judge { ..@judge, tag_length, mismatches }
+    @expect_change(reply, agreed)
+  }
+}
+
+fn Scientist.add(edit self, entry: Entry) {
+  reply = @say("ADD {entry.name} {entry.tag} {entry.reads}")
+  if @judge.entries.any(other => other.name == entry.name) {
+    expect reply == "ERR duplicate-name\n"
+  } else {
+    @judge.entries.push(entry)
+    @expect_change(reply, "OK added {entry.name} samples={@judge.entries.size}\n")
+  }
+}
+
+fn Scientist.remove(edit self, name: Str) {
+  reply = @say("REMOVE {name}")
+  if @judge.entries.any(entry => entry.name == name) {
+    @judge.entries.retain(entry => entry.name != name)
+    @expect_change(reply, "OK removed {name} samples={@judge.entries.size}\n")
+  } else {
+    expect reply == "ERR unknown-sample\n"
+  }
+}
+
+fn Scientist.review(edit self) {
+  sheet = @say("REVIEW")
+  @judge.check_sheet(sheet, if @is_approved { "final" } else { "draft" })
+  if @draft is none { @draft = sheet }
+  expect @draft == sheet.replace("final", "draft")
+}
+
+fn Scientist.approve(edit self) {
+  reply = @say("APPROVE")
+  @is_approved = @draft is not none
+  if @is_approved { @expect_final(reply) } else { expect reply.starts_with("ERR not-reviewed ") }
+}
+
+fn Scientist.ask_for_sheet(edit self) {
+  reply = @say("SHEET")
+  if @is_approved { @expect_final(reply) } else { expect reply.starts_with("ERR not-approved ") }
+}
+
+fn Scientist.expect_final(self, sheet: Str) {
+  @judge.check_sheet(sheet, "final")
+  expect @draft == sheet.replace("final", "draft")
+}
+
+// Returns all that the server said.
+fn hold_dialogue(seed: u32) -> Text {
+  var rng = random.new(seed), scientist = Scientist(1 + rng.below(3))
   for _ in 0..150 {
-    name = "s{rng.below(8)}"
-    match rng.below(8) {
-      0 => {
-        (tag_length, mismatches) = (3 + rng.below(2), rng.below(2))
-        expect session.say("SETTINGS {tag_length} {mismatches}").contains("OK agreed")
-        if (tag_length, mismatches) != (model.tag_length, model.mismatches) { model.note_change() }
-        model = Model { ..model, tag_length, mismatches }
+    name = names[rng.below(names.size)]
+    match rng.below(9) {
+      0 => scientist.negotiate(3 + rng.below(2), rng.below(2))
+      1 => scientist.negotiate(1 + rng.below(5), rng.below(3))
+      2..=4 => {
+        length = 1 + rng.below(6)
+        tag = judge.spelling(rng.below(4.pow(length)), length)
+        scientist.add(Entry { name, tag, reads: 1 + rng.below(1 + rng.below(12)) })
       }
-      1..=3 => {
-        length = 2 + rng.below(5)
-        entry = Entry {
-          tag: spelling(rng.below(4.pow(length)), length),
-          reads: 1 + rng.below(1 + rng.below(12)),
-        }
-
-        is_new = not model.entries.has(name)
-        expect session.say("ADD {name} {entry.tag} {entry.reads}").contains("OK added") == is_new
-        if is_new {
-          model.entries[name] = entry
-          model.note_change()
-        }
-      }
-      4 => {
-        expect session.say("REMOVE {name}").contains("OK removed") == model.entries.has(name)
-        if model.entries.swap_remove(name) is not none { model.note_change() }
-      }
-      5 => {
-        model.judge(session.say("REVIEW"))
-        model.is_reviewed = true
-      }
-      else => {
-        expect session.say("APPROVE").contains("Status,final") == model.is_reviewed
-        model.is_approved = model.is_reviewed
-      }
+      5 => scientist.remove(name)
+      6 => scientist.review()
+      else => scientist.approve()
     }
 
-    sheet = session.say("SHEET")
-    if model.is_approved {
-      model.judge(sheet)
-    } else {
-      expect sheet.starts_with("ERR not-approved")
-    }
+    scientist.ask_for_sheet()
+  }
+
+  scientist.heard
+}
+
+test "whatever is said, every reply is true, and a sheet is final only while approved" (seed: u32) {
+  _ = hold_dialogue(seed)
+}
+
+test "the random dialogues reach each kind of reply that's judged" {
+  heard = List.filled_by(20, seed => hold_dialogue(u32(seed))).join("")
+  for part in ["\n3,", "\ntoo-large,", "\nno-room,", "\ntag-clash,", "\nOK final", "\nNOTE "] {
+    expect heard.contains(part)
   }
 }
 
 test "any words after a command get a reply that ends properly" (words: List<Text>) {
-  var session =
-    Dialogue(Sequencer { lanes: lane_count, lane_capacity: capacity, max_tag_length: 4 })
-  _ = session.say("SETTINGS 3 0")
+  var session = Scientist(2).session
   for verb in ["SETTINGS", "ADD", "REMOVE", "CHECK", "REVIEW"] {
-    reply = session.say("{verb} {words.join(" ")}")
-    lines = reply.lines()
-    expect lines.find_where(line => line.starts_with("OK ") or line.starts_with("ERR "))
-      == lines.size - 1
+    expect ends_properly(session.say("{verb} {words.join(" ")}"))
   }
 }

@@ -1,0 +1,95 @@
+// Judges a reply's text by the words of SPEC.md and README.md. It shares no code with the server,
+// and decides whether tags can be confused by trying every possible read.
+
+pub data Entry { name: Text, tag: Text, reads: Int }
+
+pub data Judge {
+  lane_count: Int,
+  capacity: Int,
+  tag_length: Int,
+  mismatches: Int,
+  entries: List<Entry> = [],
+}
+
+pub fn spelling(number: Int, length: Int) -> Text {
+  number.to_radix(4, length).replace("0", "A").replace("1", "C").replace("2", "G").replace("3", "T")
+}
+
+const reads_by_length: List<List<Text>> = List.filled_by(5, length => {
+  List.filled_by(4.pow(length), number => spelling(number, length))
+})
+
+fn unequal_letters(first: Str, second: Str) -> Int {
+  var count = 0
+  for at in 0..min(first.size, second.size) { count += Int(first[at] != second[at]) }
+  count
+}
+
+fn Judge.could_be_read_as(self, entry: Entry, letters: Str) -> Bool {
+  unequal_letters(entry.tag, letters) <= @mismatches
+}
+
+fn Judge.could_confuse(self, first: Entry, second: Entry) -> Bool {
+  reads_by_length[@tag_length].any(letters => {
+    @could_be_read_as(first, letters) and @could_be_read_as(second, letters)
+  })
+}
+
+fn Judge.entry(self, name: Str) -> Entry {
+  @entries.first_where(entry => entry.name == name) else panic("not submitted")
+}
+
+pub fn Judge.check_sheet(self, sheet: Str, status: Str) {
+  (header, below_header) = sheet.cut_text("[Data]\nLane,Sample_ID,Index,Reads\n")
+  (data_section, below_data) =
+    (below_header else panic("no [Data]")).cut_text("[Returned]\nReason,Sample_ID,Clashes_With\n")
+  var lines = (below_data else panic("no [Returned]")).lines()
+  last_line = lines.pop() else panic("no last line")
+  placed = data_section.lines().map(line => line.split(',').list())
+  returned = lines.map(line => line.split(',').list())
+
+  expect header == "[Header]\nStatus,{status}\nTagLength,{@tag_length}\nMismatches,{@mismatches}\n"
+  expect (placed + returned).map(row => "{row[1]}").sorted()
+    == @entries.map(entry => entry.name).sorted()
+
+  var lanes = List.filled(@lane_count, List<Entry>())
+  for row in placed {
+    [lane, name, index, reads] = row else panic("not four columns")
+    entry = @entry(name)
+    number = lane.to_int() else panic("not a lane")
+    expect 1 <= number <= @lane_count
+    expect index == entry.tag.first_bytes(@tag_length) and reads == "{entry.reads}"
+    lanes[number - 1].push(entry)
+  }
+
+  for members in lanes { @check_lane(members) }
+
+  for row in returned {
+    [reason, name, clashes_with] = row else panic("not three columns")
+    @check_return(@entry(name), reason, clashes_with, lanes)
+  }
+
+  used = lanes.count(members => not members.is_empty())
+  expect lanes[used..].all(members => members.is_empty())
+  expect last_line == "OK {status} lanes={used} placed={placed.size} returned={returned.size}"
+}
+
+fn Judge.check_lane(self, members: [Entry]) {
+  expect members.sum(member => member.reads) <= @capacity
+  for letters in reads_by_length[@tag_length] {
+    expect members.count(member => @could_be_read_as(member, letters)) <= 1
+  }
+}
+
+fn Judge.check_return(self, entry: Entry, reason: Str, clashes_with: Str, lanes: [List<Entry>]) {
+  roomy = lanes.filter(members => members.sum(member => member.reads) + entry.reads <= @capacity)
+  if roomy.is_empty() {
+    expect reason == if entry.reads > @capacity { "too-large" } else { "no-room" }
+    expect clashes_with == ""
+  } else {
+    expect reason == "tag-clash"
+    expect roomy.all(members => members.any(member => @could_confuse(member, entry)))
+    blamed = @entry(clashes_with)
+    expect @could_confuse(blamed, entry) and roomy.any(members => members.has(blamed))
+  }
+}
