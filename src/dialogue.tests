@@ -79,6 +79,16 @@ fn Scientist.remove(edit self, name: Str) {
   }
 }
 
+fn Scientist.check(edit self, name: Str) {
+  @judge.check_clashes(@say("CHECK"), none)
+  reply = @say("CHECK {name}")
+  if @judge.entries.any(entry => entry.name == name) {
+    @judge.check_clashes(reply, name)
+  } else {
+    expect reply == "ERR unknown-sample\n"
+  }
+}
+
 fn Scientist.review(edit self) {
   sheet = @say("REVIEW")
   @judge.check_sheet(sheet, if @is_approved { "final" } else { "draft" })
@@ -107,7 +117,7 @@ fn hold_dialogue(seed: u32) -> Text {
   var rng = random.new(seed), scientist = Scientist(1 + rng.below(3))
   for _ in 0..150 {
     name = names[rng.below(names.size)]
-    match rng.below(9) {
+    match rng.below(10) {
       0 => scientist.negotiate(3 + rng.below(2), rng.below(2))
       1 => scientist.negotiate(1 + rng.below(5), rng.below(3))
       2..=4 => {
@@ -117,6 +127,7 @@ fn hold_dialogue(seed: u32) -> Text {
       }
       5 => scientist.remove(name)
       6 => scientist.review()
+      7 => scientist.check(name)
       else => scientist.approve()
     }
 
@@ -135,6 +146,23 @@ test "the random dialogues reach each kind of reply that's judged" {
   for part in ["\n3,", "\ntoo-large,", "\nno-room,", "\ntag-clash,", "\nOK final", "\nNOTE "] {
     expect heard.contains(part)
   }
+
+  expect ["identical", "similar", "shortened"].all(cause => heard.contains(" cause={cause} "))
+}
+
+test "CHECK lists 4,096 clashes at most, each once, and counts them all" {
+  var session = Scientist(2).session
+  for number in 0..91 { _ = session.say("ADD a{number} AAA 1") }  // These make 4,095 pairs.
+  _ = session.say("ADD c0 CCC 1")
+
+  for (name, total) in [("c1", 4096), ("c2", 4098)] {
+    _ = session.say("ADD {name} CCC 1")
+    report = session.say("CHECK")
+    expect report.ends_with("\nOK clashes={total} listed=4096\n")
+    expect report.lines().size == 4097 and Set.of(report.lines().map(line => "{line}")).size == 4097
+  }
+
+  expect session.say("CHECK c2").ends_with("\nOK clashes=2 listed=2\n")
 }
 
 test "any words after a command get a reply that ends properly" (words: List<Text>) {

@@ -93,3 +93,35 @@ fn Judge.check_return(self, entry: Entry, reason: Str, clashes_with: Str, lanes:
     expect @could_confuse(blamed, entry) and roomy.any(members => members.has(blamed))
   }
 }
+
+// Judges the reply to CHECK, for a pool that's too small for its list to be cut short.
+pub fn Judge.check_clashes(self, report: Str, only: Str?) {
+  var pairs = List<(Entry, Entry)>()
+  for at, second in @entries {
+    for first in @entries[..at] {
+      is_asked_for = only is none or only == first.name or only == second.name
+      if is_asked_for and @could_confuse(first, second) { pairs.push((first, second)) }
+    }
+  }
+
+  lines = report.lines()
+  expect lines.size == pairs.size + 1
+  expect lines[pairs.size] == "OK clashes={pairs.size} listed={pairs.size}"
+  for at, (first, second) in pairs { @check_clash(lines[at], first, second) }
+}
+
+fn Judge.check_clash(self, line: Str, first: Entry, second: Entry) {
+  cause = if first.tag == second.tag {
+    "identical"
+  } else if unequal_letters(first.tag, second.tag) > 2 * @mismatches {
+    "shortened"
+  } else {
+    "similar"
+  }
+
+  distance = unequal_letters(first.tag.first_bytes(@tag_length), second.tag)
+  letters = line.last_bytes(@tag_length)
+  expect line == "CLASH {first.name} {second.name} cause={cause} distance={distance} read={letters}"
+  expect reads_by_length[@tag_length].has(letters)
+  expect @could_be_read_as(first, letters) and @could_be_read_as(second, letters)
+}
