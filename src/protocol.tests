@@ -1,0 +1,32 @@
+// The claims on a dialogue start from a parsed command, so these check that it's what was typed.
+import ./tags { Tag }
+
+test "SETTINGS is read as it was written" (proposal: Proposal) {
+  expect parse("SETTINGS {proposal.tag_length} {proposal.mismatches}") == :settings(proposal)
+}
+
+test "ADD is read as it was written" (number: Int, tag: Tag, reads: Reads) {
+  name = "Liver_{number}"
+  letters = tag.map(base => base.name).join("")
+  command = Command.add(Sample { name, tag, reads })
+  expect parse("ADD {name} {letters.upper_ascii()} {reads}") == command
+  expect parse(" add\t{name}  {letters} {reads} ") == command
+}
+
+expect parse("Remove LiVer") == :remove("LiVer")
+expect parse("Check LiVer") == :check("LiVer")
+
+test "a command with a word too many is refused" {
+  line =
+    each("SETTINGS 8 1", "ADD a A 1", "REMOVE a", "CHECK a", "REVIEW", "APPROVE", "SHEET", "QUIT")
+  expect parse(line) succeeds
+  expect parse("{line} 000") fails :usage(_)
+}
+
+test "no name has a character that could break a sheet's row" {
+  allowed = "ABCDEFGHIJKLMNOPQRSTUVWXYZabcdefghijklmnopqrstuvwxyz0123456789_-"
+  for code in 0..256 {
+    character = "{Char(u8(code))}"
+    expect (Name.of("a{character}") is not none) == allowed.contains(character)
+  }
+}
