@@ -28,39 +28,70 @@ test "of two equal samples, the earlier one is placed" {
 
 // ## A slow model, for four-letter tags with one misread
 
-fn may_join(members: [Sample], sample: Sample, capacity: Int) -> Bool {
-  members.sum(member => member.reads) + sample.reads <= capacity
-    and members.all(member => [0, 1, 2, 3].count(at => member.tag[at] != sample.tag[at]) >= 3)
+fn can_be_one_lane(members: [Sample], capacity: Int) -> Bool {
+  members.sum(member => member.reads) <= capacity and every j in 0..members.size {
+    every i in 0..j {
+      [0, 1, 2, 3].count(at => members[i].tag[at] != members[j].tag[at]) >= 3
+    }
+  }
 }
 
-// Tries every lane for every sample, and returns the least (samples returned, lanes used).
-fn least_cost(pool: [Sample], edit lanes: List<List<Sample>>, capacity: Int) -> (Int, Int) {
-  sample = pool.first() else return (0, lanes.count(lane => not lane.is_empty()))
-  (returned, used) = least_cost(pool[1..], edit lanes, capacity)
-  var least = (returned + 1, used)
-  for at in 0..lanes.size {
-    if not may_join(lanes[at], sample, capacity) { continue }
-    lanes[at].push(sample)
-    least = min(least, least_cost(pool[1..], edit lanes, capacity))
-    _ = lanes[at].pop()
+// Works out the fewest lanes for every subset of the pool, which has a bit for each sample, and
+// returns the least (samples returned, lanes used).
+fn least_cost(pool: [Sample], machine: Sequencer) -> (Int, Int) {
+  var fewest_lanes: List<Int> = [0], least = (pool.size, 0)
+  for subset in 1..(1 << pool.size) {
+    var members = List<Sample>()
+    for at, sample in pool {
+      if ((subset >> at) & 1) == 1 { members.push(sample) }
+    }
+
+    var fewest: Int = if can_be_one_lane(members, machine.lane_capacity) {
+      1
+    } else {
+      machine.lanes + 1
+    }
+
+    var part = (subset - 1) & subset
+    while part > 0 {
+      fewest = min(fewest, fewest_lanes[part] + fewest_lanes[subset - part])
+      part = (part - 1) & subset
+    }
+
+    fewest_lanes.push(fewest)
+    if fewest <= machine.lanes { least = min(least, (pool.size - members.size, fewest)) }
   }
 
   least
 }
 
+// With fewer `letters` to choose from, more of the tags clash.
+fn small_pool(edit rng: random.Rng, size: Size, letters: Int) -> List<Sample> {
+  List.filled_by(size, i => Sample {
+    name: "s{i}",
+    tag: List.filled_by(4, _ => tags.Base.all[rng.below(letters)]),
+    reads: 1 + rng.below(9),
+  })
+}
+
+fn expect_best_plan(pool: [Sample], machine: Sequencer) {
+  plan = divide(pool, one_misread, machine)
+  expect (plan.returned.size, plan.lanes_used()) == least_cost(pool, machine)
+}
+
 test "a pool of up to ten gets the best plan that there is" {
   var rng = random.new(1)
   for round in 0..550 {
-    pool = List.filled_by(round % 11, i => Sample {
-      name: "s{i}",
-      tag: List.filled_by(4, _ => tags.Base.all[rng.below(4)]),
-      reads: 1 + rng.below(9),
-    })
+    pool = small_pool(edit rng, round % 11, 4)
+    expect_best_plan(pool, machine_with(1 + rng.below(4), 6 + rng.below(20)))
+  }
+}
 
-    machine = machine_with(1 + rng.below(4), 6 + rng.below(20))
-    var lanes = List.filled(machine.lanes, List<Sample>())
-    plan = divide(pool, one_misread, machine)
-    expect (plan.returned.size, plan.lanes_used())
-      == least_cost(pool, edit lanes, machine.lane_capacity)
+test "ten samples get the best plan on a machine with many lanes too" {
+  lanes = each(5, 6, 7, 8, 9, 10, 64)
+  var rng = random.new(lanes)
+  for round in 0..40 {
+    pool = small_pool(edit rng, 10, 1 + round % 4)
+    expect_best_plan(pool, machine_with(lanes, 6 + rng.below(10)))
   }
 }
