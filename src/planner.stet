@@ -4,6 +4,7 @@ import ./plans { Plan, first_fit }
 import ./samples { Sample }
 import ./search { Cost, Division }
 import ./sequencer { Sequencer, Settings }
+import ./spread
 
 pub fn divide(pool: [Sample], settings: Settings, machine: Sequencer) -> Plan {
   claim result.settings == settings and result.machine == machine
@@ -18,6 +19,14 @@ pub fn divide(pool: [Sample], settings: Settings, machine: Sequencer) -> Plan {
   keep_better(edit best, first_fit(pool.sorted_by(sample => -sample.reads), settings, machine))
   keep_better(edit best, first_fit(pool.sorted_by(sample => sample.reads), settings, machine))
   if search.improve(pool, settings, machine, cost_of(best)) is some(division) {
+    keep_better(edit best, first_fit(in_lane_order(pool, division, machine), settings, machine))
+  }
+
+  // The most that could fit may be too tight to pack, so one fewer is tried as well.
+  most = spread.most_that_fit(pool, machine)
+  for count in [most, most - 1] {
+    if count <= pool.size - best.returned.size { break }
+    division = spread.evenly(pool, count, settings, machine)
     keep_better(edit best, first_fit(in_lane_order(pool, division, machine), settings, machine))
   }
 

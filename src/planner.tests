@@ -1,5 +1,6 @@
 import random
 import ./helpers { layout, machine_with, pool_of }
+import ./judge
 import ./tags
 
 const one_misread = Settings { tag_length: 4, mismatches: 1 }
@@ -94,4 +95,76 @@ test "ten samples get the best plan on a machine with many lanes too" {
     pool = small_pool(edit rng, 10, 1 + round % 4)
     expect_best_plan(pool, machine_with(lanes, 6 + rng.below(10)))
   }
+}
+
+// ## Pools of ordinary size, on the default machine
+
+const lane_capacity = 400_000_000
+const exact_tags = Settings { tag_length: 5, mismatches: 0 }
+
+// Samples with a kit's first `size` tags. The largest needs up to ten times the smallest's reads,
+// and together they fill `percent` of one lane.
+fn plate(edit rng: random.Rng, name: Str, size: Size, percent: Int) -> List<Sample> {
+  shares = List.filled_by(size, _ => 100 + rng.below(900))
+  total = shares.sum()
+  List.filled_by(size, i => Sample {
+    name: "{name}-{i}",
+    tag: tags.parse(judge.spelling(i, 5)) else panic("not a tag"),
+    reads: lane_capacity / 100 * percent * shares[i] / total,
+  })
+}
+
+test "plates that share a kit are placed in full, if each fills 85% of a lane" {
+  size = each(24, 48, 96, 384)
+  plates = each(4, 8)
+  var rng = random.new(each(0..4)), pool = List<Sample>()
+  for number in 0..plates {
+    pool.append(plate(edit rng, "plate{number}", size / plates, 85))
+  }
+
+  rng.shuffle(edit pool)
+  expect cost_of(divide(pool, exact_tags, machine_with(8, lane_capacity)))
+    == Cost { returned: 0, lanes: plates }
+}
+
+test "eight plates from different kits are placed in full, though many of their tags clash" {
+  settings = Settings { tag_length: 6, mismatches: 1 }
+  size = each(24, 96, 288)
+  var rng = random.new(each(0..2)), pool = List<Sample>()
+  for number in 0..8 {
+    var members = List<Sample>()
+    for sample in plate(edit rng, "plate{number}", size / 8, 70) {
+      members.push(Sample { ..sample, tag: tag_apart_from(edit rng, members, settings) })
+    }
+
+    pool.append(members)
+  }
+
+  rng.shuffle(edit pool)
+  expect divide(pool, settings, machine_with(8, lane_capacity)).returned.size == 0
+}
+
+fn tag_apart_from(edit rng: random.Rng, others: [Sample], settings: Settings) -> tags.Tag {
+  loop {
+    tag: tags.Tag = List.filled_by(settings.tag_length, _ => tags.Base.all[rng.below(4)])
+    if not others.any(other => tags.clash(other.tag, tag, settings)) { return tag }
+  }
+}
+
+test "samples whose tags all differ use no more lanes than their reads need" {
+  var rng = random.new(each(0..2))
+  percent = each(190, 470, 750)
+  pool = plate(edit rng, "s", each(24, 96, 384), percent)
+  expect cost_of(divide(pool, exact_tags, machine_with(8, lane_capacity)))
+    == Cost { returned: 0, lanes: percent.ceil_div(100) }
+}
+
+test "an overfull run returns at most one sample more than its reads force it to" {
+  var rng = random.new(each(0..2))
+  pool = plate(edit rng, "s", each(24, 48, 96, 384), each(880, 1200))
+  var kept = pool.map(sample => Int(sample.reads)).sorted()
+  while kept.sum() > 8 * lane_capacity { _ = kept.pop() }
+
+  plan = divide(pool, exact_tags, machine_with(8, lane_capacity))
+  expect plan.returned.size <= pool.size - kept.size + 1
 }
