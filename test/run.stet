@@ -2,17 +2,20 @@
 // PORT is a free port.
 import exec
 import net
+import random
 import settings
 import tasks
 
 const pool_size = 4096
 
+fn spelling(number: Int, length: Int) -> Text {
+  number.to_radix(4, length).replace("0", "A").replace("1", "C").replace("2", "G").replace("3", "T")
+}
+
 // Every name and tag is as long as it can be. Tags repeat after `tag_count` samples, as they do
 // when several plates were prepared with the same kit.
 fn add_line(number: Int, tag_count: Int) -> Text {
-  digits = (number % tag_count).to_radix(4, 32)
-  tag = digits.replace("0", "A").replace("1", "C").replace("2", "G").replace("3", "T")
-  "ADD {number.zero_pad(64)} {tag} 1000\n"
+  "ADD {number.zero_pad(64)} {spelling(number % tag_count, 32)} 1000\n"
 }
 
 // Sends a command, and returns its reply's lines.
@@ -50,7 +53,41 @@ fn submit(port: net.Port, tag_count: Int) {
   check_end(ask(client, "REVIEW\n"), "OK draft {totals}")
   sheet = ask(client, "APPROVE\n")
   check_end(sheet, "OK final {totals}")
+  check_names(sheet)
+}
 
+// Random tags and unequal reads that overfill the run, which keeps every part of the planner busy.
+fn submit_uneven(port: net.Port) {
+  client = net.connect("127.0.0.1", port)
+  _ = ask(client, "\n")
+  check_end(ask(client, "SETTINGS 8 1\n"), "OK agreed tag-length=8 mismatches=1")
+  var rng = random.new(1)
+  for number in 0..pool_size {
+    tag = spelling(rng.below(4.pow(8)), 8)
+    _ = ask(client, "ADD {number.zero_pad(64)} {tag} {1 + rng.below(13_000_000)}\n")
+  }
+
+  _ = ask(client, "REVIEW\n")
+  sheet = ask(client, "APPROVE\n")
+  check_names(sheet)
+  rows = sheet.map(row => row.split(',').list())
+  for lane in 1..=64 { check_lane(rows.filter(row => row[0] == "{lane}")) }
+}
+
+fn check_lane(rows: [List<Str>]) {
+  reads = rows.sum(row => row[3].to_int() else panic("not a number of reads"))
+  if reads > 400_000_000 { panic("a lane is over capacity") }
+  if reads < 380_000_000 { panic("a lane of an overfull run has much room left") }
+  for at, row in rows {
+    for earlier in rows[..at] {
+      if [0, 1, 2, 3, 4, 5, 6, 7].count(place => row[2][place] != earlier[2][place]) < 3 {
+        panic("{earlier[2]} and {row[2]} share a lane")
+      }
+    }
+  }
+}
+
+fn check_names(sheet: [Text]) {
   names = sheet.filter_map(row => row.split(',').get(1)).filter(name => name.size == 64)
   if names.size != pool_size or Set.of(names).size != pool_size {
     panic("the sheet doesn't have each sample once")
@@ -65,7 +102,10 @@ fn main() {
     else panic("the server didn't start")
   if Exec.stream(server, :output)?.next() is none { panic("the server didn't start") }
 
-  _ = tasks.map([1, 32, 64, 512, 4096], tag_count => submit(port, tag_count))
+  _ = tasks.all(
+    () => tasks.map([1, 32, 64, 512, 4096], tag_count => submit(port, tag_count)),
+    () => submit_uneven(port),
+  )
 
   if exec.stop(server, :term, 10s) is not :exited(0) { panic("the server didn't stop cleanly") }
 }
