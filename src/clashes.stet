@@ -97,10 +97,6 @@ pub fn cause(first: Tag, second: Tag, settings: Settings) -> Cause {
     settings.tag_length < min(first.size, second.size)
   }
 
-  proof tags.only_shared_places_differ(first, second, first.size)
-  proof tags.only_shared_places_differ(first, second, settings.tag_length)
-  proof tags.only_shared_places_differ(first, second, max_tag_length)
-
   if first == second { return :identical }
   in_full = Settings { ..settings, tag_length: max_tag_length }
   if tags.clash(first, second, in_full) { :similar } else { :shortened }

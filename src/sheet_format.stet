@@ -47,11 +47,6 @@ pub proof fn no_read_fits_two_rows(plan: Plan, lane: Lane, i: Int, j: Int, lette
   spec second = index_of(lane.members[j], length)
   claim not tags.is_ambiguous(letters, first, second, plan.settings)
 
-  prove every places in 0..=length {
-    tags.differences(first, second, places)
-      == tags.differences(lane.members[i].tag, lane.members[j].tag, places)
-  }
-
   tags.no_read_is_ambiguous(first, second, plan.settings)
 }
 

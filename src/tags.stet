@@ -37,11 +37,6 @@ pub spec fn differences(first: [Base], second: [Base], length: Int) -> Int {
   differences(first, second, at) + Int(differs)
 }
 
-pub proof fn only_shared_places_differ(first: [Base], second: [Base], length: Int) {
-  claim differences(first, second, length)
-    == differences(first, second, min(length, min(first.size, second.size)))
-}
-
 // Whether the machine could report `letters` for a sample with this tag, within the tolerance.
 pub spec fn is_within_tolerance(letters: [Base], tag: [Base], settings: Settings) -> Bool {
   letters.size == settings.tag_length
