@@ -17,6 +17,21 @@ test "a chain of clashes takes two lanes, where the submitted order would take t
   expect layout(divide(pool, one_misread, machine_with(3, 10))) == "d b|a c|"
 }
 
+test "a chain of 48 clashing tags takes two lanes, in whatever order it's submitted" {
+  // Each tag differs from the one before it in two letters.
+  letters = ["A", "C", "G", "T"].map(letter => letter.repeat(32)).join("")
+  var pool = List.filled_by(48, i => Sample {
+    name: "s{i}",
+    tag: tags.parse(letters[2 * i..2 * i + 32]) else panic("not a tag"),
+    reads: 1 + i % 7,
+  })
+
+  var rng = random.new(each(0..4))
+  rng.shuffle(edit pool)
+  plan = divide(pool, Settings { tag_length: 32, mismatches: 1 }, machine_with(8, 1000))
+  expect cost_of(plan) == Cost { returned: 0, lanes: 2 }
+}
+
 test "one sample is returned in place of the two that it clashes with" {
   pool = pool_of(["between AACC 1", "a AAAA 1", "c CCCC 1"])
   expect layout(divide(pool, one_misread, machine_with(1, 10))) == "a c"
