@@ -15,6 +15,8 @@
 4. No lane is asked for more data than it can give.
 5. A sample is returned only if no lane of the sheet could take it, and its reason is true.
 6. Two tags are reported as confusable exactly when some read could be taken for either, and samples that can all share one lane aren't split.
+7. A refused command changes nothing, and `OK agreed` means that those settings are in force.
+8. A sheet says just what its plan does, and the final sheet has the plan that was reviewed.
 
 ## Other rules
 - A misread letter is one letter read as another. Inserted and dropped letters aren't considered.

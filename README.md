@@ -55,7 +55,7 @@ A command is one line of up to 1,024 bytes, and blank lines are ignored. A reply
 
 | Command | What it does |
 |-|-|
-| `SETTINGS tag-length mismatches` | Agrees on how many letters are read, and how many may be misread. It has to come first. If the machine can't read that many, or half of them could be misread, `ERR counteroffer` gives the nearest settings that it would accept. |
+| `SETTINGS tag-length mismatches` | Agrees on how many letters are read, and how many may be misread. It has to come first. If the machine can't read that many, or half of them could be misread, `ERR counteroffer` gives the nearest settings that it would accept, with neither number raised. |
 | `ADD name tag reads` | Submits one of up to 4,096 samples. A name has up to 64 letters, digits, `_` and `-`, with no `-` first. A tag has up to 32 of A, C, G and T. |
 | `REMOVE name` | Withdraws a sample. |
 | `CHECK [name]` | Counts the pairs that could be confused, or just one sample's, and lists up to 4,096, each with a read that fits both. The cause is `identical`, `similar`, or `shortened` if reading the whole tags would set them apart. |
@@ -71,14 +71,37 @@ A sample is returned as `too-large` if it needs more than a whole lane, and as `
 The server closes a connection after an unknown or overlong line if no settings have been agreed yet. It also does so with `ERR idle` after 30 minutes of silence (or one minute within a line), `ERR server-full` and `ERR shutting-down`.
 
 ## What's proved
-These hold for the plans and submissions inside the server.
-- No possible read is within the tolerance of two samples in one lane, and no lane is over capacity (src/lanes.stet).
-- Two tags count as a clash exactly when some read is within the tolerance of both (src/tags.stet). Every pair that's listed clashes, and none is missing unless the list was cut short (src/clashes.stet).
+Of the dialogue (`answer` in src/dialogue.stet):
+- A valid command is carried out, except that `CHECK` and `REVIEW` may be refused as `busy`. Any other is refused, and a refused command changes nothing.
+- After `OK agreed`, the settings that were asked for are in force until others are agreed. The pool is just the samples that were added and not removed.
+- A counteroffer is one that the machine accepts, and none is nearer, adding up the changes to both numbers (src/sequencer.stet).
+- Changing the settings or the samples cancels a review or an approval, and nothing else does. The reply says when an approval was canceled, and only approving a new review gives another.
+- A final sheet is given only while approved. It shows the plan that was reviewed, which is for the current settings and samples.
+- In answer to a line, a connection sends only the dialogue's latest reply, a refusal or the greeting (src/talk.stet).
+
+Of a sheet:
+- Its text is exactly its plan's settings, rows, reasons and totals (src/sheet_format.stet).
+- No possible read is within the tolerance of two samples in one lane, by their tags or by the sheet's `Index`, and no lane is over capacity (src/lanes.stet).
 - Every sample is in exactly one lane or is returned. It's returned only if no lane of that plan could take it, and its reason is true (src/plans.stet).
-- Samples that can all share one lane aren't split (src/planner.stet).
-- A reviewed or approved plan is for the current settings and samples. Changing either cancels it, and only approving a new review makes the submission approved again (src/submissions.stet).
+- Samples that can all share one lane aren't split (src/submissions.stet).
+
+Of `CHECK`:
+- Two tags count as a clash exactly when some read is within the tolerance of both (src/tags.stet).
+- The count is exact, even if the list was cut short. Every listed pair clashes, none is listed twice, and none is missing unless there are more than 4,096 (src/clashes.stet).
+- Each line has the pair's true cause and distance, and a read that fits both (src/reports.stet).
+
+The proofs begin at a parsed command, and end where a reply is handed to the connection. They're about the replies that are given, and don't rule out a panic, or a limit on time or memory, ending a connection.
 
 ## What's only tested
-- Parsing, that each command calls the right rule, the count and the causes of clashes, and the text of replies and sheets. Sheets from random dialogues are checked against every possible read.
-- How good a plan is. With up to ten samples, it returns the fewest possible, and then uses the fewest lanes. With more, the search is bounded, so a cleverer division may exist.
-- The largest pools, several at once. Measured by hand, reviewing one took under a second.
+- Parsing, the options and the greeting, which code a refusal has, and how letters, causes and `draft` or `final` are spelled.
+- That each line is answered once, that connections don't affect each other, and when they're closed.
+- That the claims mean what this page says. A judge that shares no code with the server checks the sheets and clashes of random dialogues against every possible read of up to four letters (src/judge.tests).
+- How good a plan is (src/planner.tests). With up to ten samples, it returns the fewest possible, and then uses the fewest lanes, which is tested on 1 to 10 lanes and on 64. With more, the search is bounded, so a cleverer division may exist, most of all when the run is nearly full or many tags clash. In the tested pools of 24 to 384 samples with unequal reads, on eight lanes:
+  - plates that each fill 70% or 85% of a lane are placed in full, though their tags clash with other plates';
+  - samples with no clashes use no more lanes than their reads need, and an overfull run of them returns at most one more than it has to.
+- The largest pools, several at once (test/run.stet). Measured by hand, reviewing 4,096 samples for 64 lanes took from 0.2 to 1.6 seconds, depending on the pool and the computer.
+
+`ERR busy` and `ERR server-full` have no test.
+
+## What's checked at run time
+The limits on names, tags and numbers are checked as a line is parsed. Any index or sum that the compiler couldn't prove safe is checked as it runs, and a failure ends only that connection.
