@@ -311,3 +311,31 @@ test "scientists who submit at once each get a sheet of their own" with scenario
     }
   })
 }
+
+// ## Clients that don't read at once
+
+fn send_without_reading(connection: Str, line: Str) {
+  expect write_bytes(connection, "{line}\n", 0s).bytes() == ""
+}
+
+// Each sample has the longest name, and is too large for a lane, which makes it quick to plan.
+fn bulky_samples(from: Size, to: Size) -> Text {
+  List.filled_by(to - from, at => "ADD {(from + at).zero_pad(64)} ACGT 101\n").join("")
+}
+
+// Submits 1,000 samples, whose sheet is more than the simulated network's 64 KB can hold.
+fn begin_with_long_sheet(connection: Str) {
+  begin(connection)
+  for from in 0..1000 by 250 {
+    expect ask(connection, bulky_samples(from, from + 250)).ends_with(" samples={from + 250}\n")
+  }
+}
+
+test "a scientist may stop for five minutes partway through a long sheet" with scenarios {
+  with_server(() => {
+    begin_with_long_sheet("ann")
+    send_without_reading("ann", "REVIEW")
+    wait(5m)
+    expect receive("ann").ends_with("OK draft lanes=0 placed=0 returned=1000\n")
+  })
+}
