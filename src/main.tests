@@ -339,3 +339,29 @@ test "a scientist may stop for five minutes partway through a long sheet" with s
     expect receive("ann").ends_with("OK draft lanes=0 placed=0 returned=1000\n")
   })
 }
+
+test "pauses of under half an hour, before or within any reply, change nothing" with scenarios {
+  pause = each(90s, 29m)
+  lines = ["CHECK", "REVIEW", "APPROVE", "SHEET", "SETTINGS 9 1", "QUIT"]
+  with_server(() => {
+    begin_with_long_sheet("prompt")
+    replies = lines.map(line => ask("prompt", line))
+
+    begin_with_long_sheet("slow")
+    for at, line in lines {
+      wait(pause)
+      send_without_reading("slow", line)
+      wait(pause)
+      expect receive("slow") == replies[at]
+    }
+  })
+}
+
+test "a client that leaves a sheet unread for over half an hour is cut off" with scenarios {
+  with_server(() => {
+    begin_with_long_sheet("ann")
+    send_without_reading("ann", "REVIEW")
+    wait(31m)
+    expect not receive("ann").contains("OK draft")
+  })
+}
