@@ -68,7 +68,7 @@ Only names are case-sensitive. A tag is cut to the length that's read, and a sho
 
 A sample is returned as `too-large` if it needs more than a whole lane, and as `no-room` if no lane has enough left. `tag-clash` means that every lane with room has a sample that it could be confused with, and names one of them.
 
-The server closes a connection after an unknown or overlong line if no settings have been agreed yet. It also does so with `ERR idle` after 30 minutes of silence (or one minute within a line), `ERR server-full` and `ERR shutting-down`.
+The server closes a connection after an unknown or overlong line if no settings have been agreed yet. It also does so with `ERR idle` after 30 minutes of silence (or one minute within a line), `ERR server-full` and `ERR shutting-down`. A client that stops reading a long reply for 30 minutes is cut off with no message.
 
 ## What's proved
 Of the dialogue (`answer` in src/dialogue.stet):

@@ -349,7 +349,8 @@ test "pauses of under half an hour, before or within any reply, change nothing" 
 
     begin_with_long_sheet("slow")
     for at, line in lines {
-      wait(pause)
+      // The server can't see when a short reply is read, so two pauses there would be one silence.
+      if at == 0 or replies[at - 1].size > 64 << 10 { wait(pause) }
       send_without_reading("slow", line)
       wait(pause)
       expect receive("slow") == replies[at]

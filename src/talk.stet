@@ -9,8 +9,13 @@ import ./sequencer { Sequencer }
 
 const max_line_size = 1024
 
+// A person may be reading a sheet, even one that hasn't all arrived, and a submission ends with its
+// connection.
+const max_pause = 30m
+
 pub const options: listener.Options = listener.Options {
-  idle_timeout: 30m,  // A person may be reading a sheet, and a submission ends with its connection.
+  idle_timeout: max_pause,
+  write_timeout: max_pause,
   read_timeout: 60s,
   shutdown_timeout: 4s,
   files_per_connection: 0,
