@@ -366,3 +366,15 @@ test "a client that leaves a sheet unread for over half an hour is cut off" with
     expect not receive("ann").contains("OK draft")
   })
 }
+
+test "the largest submission can be sent whole before any reply is read" with scenarios {
+  additions =
+    List.filled_by(4096, at => "ADD {at.zero_pad(64)} {"ACGT".repeat(8)} 1000000000000000\r\n")
+  with_server(() => {
+    client = net.connect("127.0.0.1", 8090)
+    client.add("SETTINGS 8 1\n{additions.join("")}QUIT\n")
+    var replies = List<u8>()
+    while client.next() is some(piece) { replies.append(piece) }
+    expect replies.ends_with(" samples=4096\nOK bye\n")
+  })
+}
