@@ -51,7 +51,7 @@ Connect with any line client, such as `nc 127.0.0.1 7400`, and type the lines th
     OK bye
 
 ## The protocol
-A command is one line of up to 1,024 bytes, and blank lines are ignored. A reply ends at the first line that begins with `OK ` or `ERR `. The word after `ERR` is a code (see src/refusal.stet), and a refused command changes nothing.
+A command is one line of up to 1,024 bytes, and blank lines are ignored. A reply ends at the first line that begins with `OK ` or `ERR `. The word after `ERR` is a code (see src/refusal.stet), and a refused command changes nothing. A client may send up to 1 MiB of commands before it reads their replies, which is enough for any pool.
 
 | Command | What it does |
 |-|-|

@@ -9,6 +9,9 @@ import ./sequencer { Sequencer }
 
 const max_line_size = 1024
 
+// How much a client may send before it reads a reply. It's twice the largest pool's commands.
+const max_read_ahead = 1 << 20
+
 // A person may be reading a sheet, even one that hasn't all arrived, and a submission ends with its
 // connection.
 const max_pause = 30m
@@ -33,18 +36,18 @@ pub fn handle_connection(edit connection: listener.Connection, machine: Sequence
   }
 
   var session = Dialogue(machine)
-  connection.send(session.greeting())
+  send_reply(edit connection, session.greeting())
   loop {
     connection.mark_idle()  // A shutdown doesn't wait for a connection that is between requests.
     line = connection.read_line(max_line_size) catch :too_long {
       connection.skip_line()
-      connection.send(Refusal.line_too_long.reply())
+      send_reply(edit connection, Refusal.line_too_long.reply())
       if session.has_begun() { continue } else { return }
     }
 
     if line.trim().is_empty() { continue }
     command = protocol.parse(line) catch refused {
-      connection.send(refused.reply())
+      send_reply(edit connection, refused.reply())
 
       // A stranger may be speaking another protocol, but a typo mustn't cost anyone their pool.
       if refused is :unknown_command and not session.has_begun() { return }
@@ -52,9 +55,14 @@ pub fn handle_connection(edit connection: listener.Connection, machine: Sequence
     }
 
     reply = session.answer(command) catch refused { refused.reply() }
-    connection.send(reply)
+    send_reply(edit connection, reply)
     if command is :quit { return }
   }
+}
+
+// Sends at once, and keeps reading meanwhile, since the client may not read until it has sent all.
+fn send_reply(edit connection: listener.Connection, reply: Str) {
+  connection.send_while_reading(reply, max_read_ahead)
 }
 
 // The listener calls this whenever a connection ends, unless handle_connection returned normally.
