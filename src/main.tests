@@ -49,6 +49,14 @@ test "a stranger's bad line closes the connection" with scenarios {
   })
 }
 
+test "a stranger's overlong line closes the connection, even if it never ends" with scenarios {
+  with_server(() => {
+    reply = write_bytes("noise", "x".repeat(2000), 1s)
+    expect reply.bytes() == "{greeting}ERR line-too-long\n"
+    expect reply.is_closed()
+  })
+}
+
 test "once settings are agreed, a bad line is only refused" with scenarios {
   with_server(() => {
     begin("ann")
