@@ -77,6 +77,24 @@ test "a line can have 1,024 bytes, and a longer one isn't carried out" with scen
   })
 }
 
+test "an overlong line is refused once, as soon as it's too long, however it arrives"
+    with scenarios {
+  line = "ADD a ACGT 1".pad_start(6000)
+  piece_size = each(100, 1000, 1024, 1100, 5988, 6000)
+  with_server(() => {
+    begin("ann")
+    var heard = "", sent = 0
+    for piece in line.bytes.chunks(piece_size) {
+      heard.add(write_bytes("ann", piece, 1s).bytes().utf8_lossy())
+      sent += piece.size
+      expect heard == if sent > 1024 { "ERR line-too-long\n" } else { "" }
+    }
+
+    expect ask("ann", "") == ""
+    expect ask("ann", "ADD a ACGT 1") == "OK added a samples=1\n"
+  })
+}
+
 test "a command that arrives in pieces waits for its end" with scenarios {
   with_server(() => {
     begin("ann")
