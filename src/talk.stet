@@ -40,9 +40,10 @@ pub fn handle_connection(edit connection: listener.Connection, machine: Sequence
   loop {
     connection.mark_idle()  // A shutdown doesn't wait for a connection that is between requests.
     line = connection.read_line(max_line_size) catch :too_long {
-      connection.skip_line()
       send_reply(edit connection, Refusal.line_too_long.reply())
-      if session.has_begun() { continue } else { return }
+      if not session.has_begun() { return }
+      connection.skip_line()
+      continue
     }
 
     if line.trim().is_empty() { continue }
