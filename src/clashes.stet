@@ -1,4 +1,5 @@
 // Finds the pairs of samples in a pool whose tags could be confused.
+import cost
 import ./samples { Sample }
 import ./sequencer { Settings, max_tag_length }
 import ./tags { Tag }
@@ -26,6 +27,9 @@ pub fn find(pool: [Sample], settings: Settings, only: Size?, max_listed: Size) -
   claim every j in 0..result.listed.size {
     every i in 0..j { result.listed[i] != result.listed[j] }
   }
+
+  // Checking one sample takes work in proportion to the pool, and not to its pairs.
+  claim if only is not none { cost.steps() <= 1000 * (pool.size + 1) }
 
   var findings = Findings {}
   for second in 0..pool.size {
