@@ -34,6 +34,13 @@ pub fn find(pool: [Sample], settings: Settings, only: Size?, max_listed: Size) -
   var findings = Findings {}
   for second in 0..pool.size {
     invariant findings.total == count_findings(pool, settings, only, second)
+
+    // Only the wanted sample's own turn makes more than one comparison.
+    invariant only is none
+      or cost.steps()
+        <= 200 * second
+          + 100
+          + (if only is some(wanted) and wanted < second { 100 * wanted } else { 0 })
     invariant every pair in findings.listed { pair.1 < second }
     invariant findings.total > max_listed or every later in 0..second {
       every earlier in 0..later {
@@ -45,7 +52,10 @@ pub fn find(pool: [Sample], settings: Settings, only: Size?, max_listed: Size) -
 
     spec listed_before = findings.listed
     spec total_before = findings.total
-    for first in 0..second {
+    (from, to) = earlier_partners(second, only)
+    spec steps_before = cost.steps()
+    proof no_findings_past(pool, settings, only, second, to, second)
+    for first in from..to {
       invariant findings.total
         == total_before
           + range_list(0, first).count(earlier => is_finding(pool, settings, only, earlier, second))
@@ -53,6 +63,7 @@ pub fn find(pool: [Sample], settings: Settings, only: Size?, max_listed: Size) -
         pair.1 < second or (pair.1 == second and pair.0 < first)
       }
 
+      invariant only is none or cost.steps() <= steps_before + 100 * (first - from)
       invariant every pair in listed_before { findings.listed.has(pair) }
       invariant findings.total > max_listed or every earlier in 0..first {
         if is_finding(pool, settings, only, earlier, second) {
@@ -60,7 +71,6 @@ pub fn find(pool: [Sample], settings: Settings, only: Size?, max_listed: Size) -
         }
       }
 
-      if only is some(wanted) and wanted != first and wanted != second { continue }
       if tags.clash(pool[first].tag, pool[second].tag, settings) {
         findings.total += 1
         if findings.listed.size < max_listed { findings.listed.push((first, second)) }
@@ -69,6 +79,15 @@ pub fn find(pool: [Sample], settings: Settings, only: Size?, max_listed: Size) -
   }
 
   findings
+}
+
+// The range of earlier positions that the sample at `second` has to be compared with.
+fn earlier_partners(second: Size, only: Size?) -> (Size, Size) {
+  match only {
+    some(wanted) if wanted < second => (wanted, wanted + 1)
+    some(wanted) if wanted > second => (0, 0)
+    else => (0, second)
+  }
 }
 
 spec fn is_finding(
@@ -81,6 +100,22 @@ spec fn is_finding(
   0 <= first < second < pool.size
     and (if only is some(wanted) { wanted == first or wanted == second } else { true })
     and not tags.are_apart(pool[first].tag, pool[second].tag, settings)
+}
+
+proof fn no_findings_past(
+  pool: [Sample],
+  settings: Settings,
+  only: Size?,
+  second: Size,
+  to: Size,
+  end: Size,
+) {
+  require to <= end
+    and every first in to..end { not is_finding(pool, settings, only, first, second) }
+  claim range_list(0, end).count(first => is_finding(pool, settings, only, first, second))
+    == range_list(0, to).count(first => is_finding(pool, settings, only, first, second))
+
+  if end > to { no_findings_past(pool, settings, only, second, to, end - 1) }
 }
 
 // The number of findings among the pool's first `size` samples.
