@@ -1,5 +1,6 @@
 // Holds random dialogues, and judges each reply's text.
 import random
+import tasks
 import ./judge { Entry, Judge }
 
 const capacity = 10
@@ -163,6 +164,19 @@ test "CHECK lists 4,096 clashes at most, each once, and counts them all" {
   }
 
   expect session.say("CHECK c2").ends_with("\nOK clashes=2 listed=2\n")
+}
+
+// A shutdown cancels the work that's still running when its time is up.
+test "work that's canceled is refused as busy, and changes nothing" {
+  line = each("CHECK", "CHECK a", "REVIEW")
+  var session = Scientist(2).session
+  for earlier in ["ADD a AAA 1", "REVIEW", "APPROVE"] {
+    _ = session.say(earlier)
+    before = session
+    reply = tasks.cancel_when(() => session.say(line), () => {})
+    expect reply == "ERR busy try again later\n"
+    expect session == before
+  }
 }
 
 test "any words after a command get a reply that ends properly" (words: List<Text>) {

@@ -1,0 +1,68 @@
+// Fills the built server with connections. PROGRAM is its path, and PORT is a free port.
+import exec
+import net
+import settings
+import tasks
+
+// Half of the server's 256 MiB, at 8 MiB for each connection.
+const places = 16
+
+// Reads a reply that has just one line.
+fn read_reply(client: net.Conn) -> Text {
+  var reply = ""
+  while not reply.ends_with("\n") {
+    reply.add((client.next() else panic("the server closed the connection")).utf8_lossy())
+  }
+
+  reply.trim()
+}
+
+fn check_reply(client: net.Conn, expected: Str) {
+  reply = read_reply(client)
+  if reply != expected { panic("expected {expected}, but got {reply}") }
+}
+
+fn check_answer(client: net.Conn, line: Str, expected: Str) {
+  client.add("{line}\n")
+  check_reply(client, expected)
+}
+
+fn begin(port: net.Port) -> net.Conn {
+  client = net.connect("127.0.0.1", port)
+  check_reply(client, "OK ready lanes=8 lane-capacity=400000000 max-tag-length=32")
+  check_answer(client, "SETTINGS 8 1", "OK agreed tag-length=8 mismatches=1")
+  check_answer(client, "ADD a ACGT 1", "OK added a samples=1")
+  client
+}
+
+fn main() {
+  program = Env.get("PROGRAM") else panic("PROGRAM isn't set")
+  port = settings.port("PORT") else panic("PORT isn't set")
+  command = exec.any_program(program, ["--listen", "127.0.0.1:{port}"])
+  memory = exec.EnvVar { name: "STET_MEMORY", value: "256M" }
+  :started(server) = exec.start(command, exec.Start {
+    output: :pipe,
+    error: :inherit,
+    settings: [memory],
+  }) else panic("the server didn't start")
+
+  if Exec.stream(server, :output)?.next() is none { panic("the server didn't start") }
+
+  var scientists = List<net.Conn>()
+  for _ in 0..places { scientists.push(begin(port)) }
+
+  // After five seconds of silence, a listener can be set to give a client's place to a newcomer.
+  _ = tasks.sleep(6s)
+  newcomer = net.connect("127.0.0.1", port)
+  check_reply(newcomer, "ERR server-full")
+  if newcomer.next() is not none { panic("the newcomer's connection wasn't closed") }
+
+  // Nobody has lost a submission, and their places are free again once they leave.
+  for scientist in take scientists {
+    check_answer(scientist, "ADD b TTTT 1", "OK added b samples=2")
+    check_answer(scientist, "QUIT", "OK bye")
+  }
+
+  _ = begin(port)
+  if exec.stop(server, :term, 10s) is not :exited(0) { panic("the server didn't stop cleanly") }
+}
