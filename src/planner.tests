@@ -174,6 +174,19 @@ test "samples whose tags all differ use no more lanes than their reads need" {
     == Cost { returned: 0, lanes: percent.ceil_div(100) }
 }
 
+test "no plan is worse than taking the samples as submitted, largest first or smallest first" {
+  settings = Settings { tag_length: 4, mismatches: 0 }
+  machine = machine_with(64, 1000)
+  var rng = random.new(each(0..40))
+  pool = small_pool(edit rng, 60, 4).map(sample => Sample { ..sample, reads: 1 + rng.below(600) })
+  chosen = divide(pool, settings, machine)
+  smallest_first = pool.sorted_by(sample => sample.reads)
+  for order in [pool, smallest_first, pool.sorted_by(sample => -sample.reads)] {
+    plain = first_fit(order, settings, machine)
+    expect (chosen.returned.size, chosen.lanes_used()) <= (plain.returned.size, plain.lanes_used())
+  }
+}
+
 test "an overfull run returns at most one sample more than its reads force it to" {
   var rng = random.new(each(0..2))
   pool = plate(edit rng, "s", each(24, 48, 96, 384), each(880, 1200))
