@@ -51,7 +51,7 @@ Connect with any line client, such as `nc 127.0.0.1 7400`, and type the lines th
     OK bye
 
 ## The protocol
-A command is one line of up to 1,024 bytes, and blank lines are ignored. A reply ends at the first line that begins with `OK ` or `ERR `. The word after `ERR` is a code (see src/refusal.stet), and a refused command changes nothing. A client may send up to 1 MiB of commands before it reads their replies, which is enough for any pool.
+A command is one line of up to 1,024 bytes, and blank lines are ignored. A longer line is refused as soon as it passes that size, and the rest of it is skipped. A reply ends at the first line that begins with `OK ` or `ERR `. The word after `ERR` is a code (see src/refusal.stet), and a refused command changes nothing. A client may send up to 1 MiB of commands before it reads their replies, which is enough for any pool.
 
 | Command | What it does |
 |-|-|
@@ -83,25 +83,26 @@ Of a sheet:
 - Its text is exactly its plan's settings, rows, reasons and totals (src/sheet_format.stet).
 - No possible read is within the tolerance of two samples in one lane, by their tags or by the sheet's `Index`, and no lane is over capacity (src/lanes.stet).
 - Every sample is in exactly one lane or is returned. It's returned only if no lane of that plan could take it, and its reason is true (src/plans.stet).
-- Samples that can all share one lane aren't split (src/submissions.stet).
+- If the whole pool can share one lane, it isn't split (src/submissions.stet).
 
 Of `CHECK`:
 - Two tags count as a clash exactly when some read is within the tolerance of both (src/tags.stet).
 - The count is exact, even if the list was cut short. Every listed pair clashes, none is listed twice, and none is missing unless there are more than 4,096 (src/clashes.stet).
 - Each line has the pair's true cause and distance, and a read that fits both (src/reports.stet).
+- The work to find one sample's clashes grows only in proportion to the pool (src/clashes.stet).
 
 The proofs begin at a parsed command, and end where a reply is handed to the connection. They're about the replies that are given, and don't rule out a panic, or a limit on time or memory, ending a connection.
 
 ## What's only tested
 - Parsing, the options and the greeting, which code a refusal has, and how letters, causes and `draft` or `final` are spelled.
-- That each line is answered once, that connections don't affect each other, and when they're closed.
+- That `CHECK` and `REVIEW` are `busy` only when their work is canceled, as it is when a shutdown runs out of time. The proofs would let them always be.
+- That each line is answered once, even if the client pauses or sends a whole pool before it reads, that connections don't affect each other, and when they're closed.
+- That a full server turns a newcomer away, and keeps the submissions that it has (test/full.stet).
 - That the claims mean what this page says. A judge that shares no code with the server checks the sheets and clashes of random dialogues against every possible read of up to four letters (src/judge.tests).
-- How good a plan is (src/planner.tests). With up to ten samples, it returns the fewest possible, and then uses the fewest lanes, which is tested on 1 to 10 lanes and on 64. With more, the search is bounded, so a cleverer division may exist, most of all when the run is nearly full or many tags clash. In the tested pools of 24 to 384 samples with unequal reads, on eight lanes:
+- How good a plan is (src/planner.tests). With up to ten samples, it returns the fewest possible, and then uses the fewest lanes, which is tested on 1 to 10 lanes and on 64. With more, the search is bounded, so a cleverer division may exist, most of all when the run is nearly full or many tags clash (NOTES.md has figures). Other pools like them may do worse, but in the tested pools of 24 to 384 samples with unequal reads, on eight lanes:
   - plates that each fill 70% or 85% of a lane are placed in full, though their tags clash with other plates';
   - samples with no clashes use no more lanes than their reads need, and an overfull run of them returns at most one more than it has to.
 - The largest pools, several at once (test/run.stet). Measured by hand, reviewing 4,096 samples for 64 lanes took from 0.2 to 1.6 seconds, depending on the pool and the computer.
-
-`ERR busy` and `ERR server-full` have no test.
 
 ## What's checked at run time
 The limits on names, tags and numbers are checked as a line is parsed. Any index or sum that the compiler couldn't prove safe is checked as it runs, and a failure ends only that connection.
