@@ -89,7 +89,6 @@ Of `CHECK`:
 - Two tags count as a clash exactly when some read is within the tolerance of both (src/tags.stet).
 - The count is exact, even if the list was cut short. Every listed pair clashes, none is listed twice, and none is missing unless there are more than 4,096 (src/clashes.stet).
 - Each line has the pair's true cause and distance, and a read that fits both (src/reports.stet).
-- The work to find one sample's clashes grows only in proportion to the pool (src/clashes.stet).
 
 The proofs begin at a parsed command, and end where a reply is handed to the connection. They're about the replies that are given, and don't rule out a panic, or a limit on time or memory, ending a connection.
 
@@ -102,6 +101,7 @@ The proofs begin at a parsed command, and end where a reply is handed to the con
 - How good a plan is (src/planner.tests). With up to ten samples, it returns the fewest possible, and then uses the fewest lanes, which is tested on 1 to 10 lanes and on 64. With more, the search is bounded, so a cleverer division may exist, most of all when the run is nearly full or many tags clash (NOTES.md has figures). Other pools like them may do worse, but in the tested pools of 24 to 384 samples with unequal reads, on eight lanes:
   - plates that each fill 70% or 85% of a lane are placed in full, though their tags clash with other plates';
   - samples with no clashes use no more lanes than their reads need, and an overfull run of them returns at most one more than it has to.
+- That checking one sample doesn't go through every pair (src/clashes.tests).
 - The largest pools, several at once (test/run.stet). Measured by hand, reviewing 4,096 samples for 64 lanes took from 0.2 to 1.6 seconds, depending on the pool and the computer.
 
 ## What's checked at run time

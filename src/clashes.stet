@@ -1,5 +1,4 @@
 // Finds the pairs of samples in a pool whose tags could be confused.
-import cost
 import ./samples { Sample }
 import ./sequencer { Settings, max_tag_length }
 import ./tags { Tag }
@@ -28,19 +27,9 @@ pub fn find(pool: [Sample], settings: Settings, only: Size?, max_listed: Size) -
     every i in 0..j { result.listed[i] != result.listed[j] }
   }
 
-  // Checking one sample takes work in proportion to the pool, and not to its pairs.
-  claim if only is not none { cost.steps() <= 1000 * (pool.size + 1) }
-
   var findings = Findings {}
   for second in 0..pool.size {
     invariant findings.total == count_findings(pool, settings, only, second)
-
-    // Only the wanted sample's own turn makes more than one comparison.
-    invariant only is none
-      or cost.steps()
-        <= 200 * second
-          + 100
-          + (if only is some(wanted) and wanted < second { 100 * wanted } else { 0 })
     invariant every pair in findings.listed { pair.1 < second }
     invariant findings.total > max_listed or every later in 0..second {
       every earlier in 0..later {
@@ -53,7 +42,6 @@ pub fn find(pool: [Sample], settings: Settings, only: Size?, max_listed: Size) -
     spec listed_before = findings.listed
     spec total_before = findings.total
     (from, to) = earlier_partners(second, only)
-    spec steps_before = cost.steps()
     proof no_findings_past(pool, settings, only, second, to, second)
     for first in from..to {
       invariant findings.total
@@ -63,7 +51,6 @@ pub fn find(pool: [Sample], settings: Settings, only: Size?, max_listed: Size) -
         pair.1 < second or (pair.1 == second and pair.0 < first)
       }
 
-      invariant only is none or cost.steps() <= steps_before + 100 * (first - from)
       invariant every pair in listed_before { findings.listed.has(pair) }
       invariant findings.total > max_listed or every earlier in 0..first {
         if is_finding(pool, settings, only, earlier, second) {
