@@ -1,6 +1,6 @@
 // Finds the pairs of samples in a pool whose tags could be confused.
 import ./samples { Sample }
-import ./sequencer { Settings, max_tag_length }
+import ./sequencer { Settings, TagSettings, max_tag_length }
 import ./tags { Tag }
 
 // Each pair holds two positions in the pool, the earlier one first.
@@ -58,7 +58,7 @@ pub fn find(pool: [Sample], settings: Settings, only: Size?, max_listed: Size) -
         }
       }
 
-      if tags.clash(pool[first].tag, pool[second].tag, settings) {
+      if samples.clash(pool[first], pool[second], settings) {
         findings.total += 1
         if findings.listed.size < max_listed { findings.listed.push((first, second)) }
       }
@@ -86,7 +86,7 @@ spec fn is_finding(
 ) -> Bool {
   0 <= first < second < pool.size
     and (if only is some(wanted) { wanted == first or wanted == second } else { true })
-    and not tags.are_apart(pool[first].tag, pool[second].tag, settings)
+    and not samples.are_apart(pool[first], pool[second], settings)
 }
 
 proof fn no_findings_past(
@@ -116,14 +116,14 @@ spec fn count_findings(pool: [Sample], settings: Settings, only: Size?, size: In
 pub fn cause(first: Tag, second: Tag, settings: Settings) -> Cause {
   claim (result is :identical) == (first == second)
   claim (result is :shortened)
-    == (tags.differences(first, second, first.size) > 2 * settings.mismatches)
+    == (tags.differences(first, second, first.size) > 2 * settings.tag.mismatches)
 
   // Shortening is only blamed if both tags have letters that aren't read.
-  claim if result is :shortened and not tags.are_apart(first, second, settings) {
-    settings.tag_length < min(first.size, second.size)
+  claim if result is :shortened and not tags.are_apart(first, second, settings.tag) {
+    settings.tag.length < min(first.size, second.size)
   }
 
   if first == second { return :identical }
-  in_full = Settings { ..settings, tag_length: max_tag_length }
+  in_full = TagSettings { ..settings.tag, length: max_tag_length }
   if tags.clash(first, second, in_full) { :similar } else { :shortened }
 }

@@ -12,7 +12,7 @@ import ./submissions { Stage, Submission, max_samples }
 pub type Dialogue { machine: Sequencer, submission: Submission? = none }
   // Plans are for the machine in the greeting, with settings that it can read.
   claim if @submission is some(submission) {
-    submission.machine == @machine and submission.settings.tag_length <= @machine.max_tag_length
+    submission.machine == @machine and submission.settings.tag.length <= @machine.max_tag_length
   }
 
 pub fn Dialogue.new(machine: Sequencer) -> Dialogue { Dialogue { machine } }
@@ -40,8 +40,8 @@ pub fn Dialogue.answer(edit self, command: Command) -> Text {
   // The settings and the samples are those that the scientist last asked for.
   claim if succeeds and command is :settings(asked) {
     @settings() is some(settings)
-      and settings.tag_length == asked.tag_length
-      and settings.mismatches == asked.mismatches
+      and settings.tag.length == asked.tag_length
+      and settings.tag.mismatches == asked.mismatches
   } else {
     @settings() == old @settings()
   }
@@ -117,7 +117,7 @@ fn Dialogue.negotiate(edit self, proposal: Proposal) -> Text {
     @submission = Submission(@machine, settings)
   }
 
-  "OK agreed tag-length={settings.tag_length} mismatches={settings.mismatches}\n"
+  "OK agreed tag-length={settings.tag.length} mismatches={settings.tag.mismatches}\n"
 }
 
 fn Dialogue.add(edit self, sample: Sample) -> Text {
@@ -199,7 +199,7 @@ spec fn Dialogue.accepts(self, command: Command) -> Bool {
 spec fn Dialogue.reply_to(self, command: Command) -> [u8] {
   match (command, @settings(), @stage()) {
     (:settings(_), some(settings), _) =>
-      "OK agreed tag-length={settings.tag_length} mismatches={settings.mismatches}\n"
+      "OK agreed tag-length={settings.tag.length} mismatches={settings.tag.mismatches}\n"
     (:add(sample), _, _) => "OK added {sample.name} samples={@pool().size}\n"
     (:remove(name), _, _) => "OK removed {name} samples={@pool().size}\n"
     (:review, _, :reviewed(plan)) => sheet_of(plan, "draft")

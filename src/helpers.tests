@@ -1,10 +1,14 @@
 import ./plans { Plan }
 import ./samples { Sample }
-import ./sequencer { LaneCount, Reads, Sequencer }
+import ./sequencer { LaneCount, Reads, Sequencer, Settings, TagLength, TagSettings }
 import ./tags
 
 pub fn machine_with(lanes: LaneCount, lane_capacity: Reads) -> Sequencer {
   Sequencer { lanes, lane_capacity, max_tag_length: 32 }
+}
+
+pub fn one_tag(length: TagLength, mismatches: Size) -> Settings {
+  Settings { tag: TagSettings { length, mismatches } }
 }
 
 // Makes a pool from lines such as "liver ACGT 10".

@@ -1,7 +1,7 @@
 // One lane of a run. No code can make one that's over capacity or has two confusable samples.
-import ./samples { Sample }
+import ./samples { Sample, are_apart }
 import ./sequencer { Reads, Settings }
-import ./tags { Base, are_apart }
+import ./tags { Base }
 
 pub type Lane {
   pub readonly settings: Settings,
@@ -11,15 +11,15 @@ pub type Lane {
 }
   claim @reads == @members.sum(member => member.reads) and @reads <= @capacity
   claim every j in 0..@members.size {
-    every i in 0..j { are_apart(@members[i].tag, @members[j].tag, @settings) }
+    every i in 0..j { are_apart(@members[i], @members[j], @settings) }
   }
 
 // No possible read lies within the tolerance of two samples in one lane.
 pub proof fn no_read_fits_two_members(lane: Lane, i: Int, j: Int, letters: List<Base>) {
   require 0 <= i < j < lane.members.size
-  claim not tags.is_ambiguous(letters, lane.members[i].tag, lane.members[j].tag, lane.settings)
+  claim not tags.is_ambiguous(letters, lane.members[i].tag, lane.members[j].tag, lane.settings.tag)
 
-  tags.no_read_is_ambiguous(lane.members[i].tag, lane.members[j].tag, lane.settings)
+  tags.no_read_is_ambiguous(lane.members[i].tag, lane.members[j].tag, lane.settings.tag)
 }
 
 pub fn Lane.new(settings: Settings, capacity: Reads) -> Lane { Lane { settings, capacity } }
@@ -32,17 +32,17 @@ pub fn Lane.has_room_for(self, sample: Sample) -> Bool {
 
 pub spec fn Lane.can_take(self, sample: Sample) -> Bool {
   @reads + sample.reads <= @capacity
-    and every member in @members { are_apart(member.tag, sample.tag, @settings) }
+    and every member in @members { are_apart(member, sample, @settings) }
 }
 
 // Returns the position of a member whose tag could be confused with this sample's.
 pub fn Lane.find_clash(self, sample: Sample) -> Size? {
   claim match result {
-    some(at) => at < @members.size and not are_apart(@members[at].tag, sample.tag, @settings)
-    none => every member in @members { are_apart(member.tag, sample.tag, @settings) }
+    some(at) => at < @members.size and not are_apart(@members[at], sample, @settings)
+    none => every member in @members { are_apart(member, sample, @settings) }
   }
 
-  @members.find_where(member => tags.clash(member.tag, sample.tag, @settings))
+  @members.find_where(member => samples.clash(member, sample, @settings))
 }
 
 pub fn Lane.try_add(edit self, sample: Sample) -> Bool {

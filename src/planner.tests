@@ -1,13 +1,13 @@
 import random
-import ./helpers { layout, machine_with, pool_of }
+import ./helpers { layout, machine_with, one_tag, pool_of }
 import ./judge
 import ./tags
 
-const one_misread = Settings { tag_length: 4, mismatches: 1 }
+const one_misread = one_tag(4, 1)
 
 test "samples are packed where taking them by size would return one" {
   pool = pool_of(["a AA 4", "b AC 4", "c AG 3", "d AT 3", "e CA 3", "f CC 3"])
-  plan = divide(pool, Settings { tag_length: 2, mismatches: 0 }, machine_with(2, 10))
+  plan = divide(pool, one_tag(2, 0), machine_with(2, 10))
   expect layout(plan) == "a c d|b e f"
 }
 
@@ -28,7 +28,7 @@ test "a chain of 48 clashing tags takes two lanes, in whatever order it's submit
 
   var rng = random.new(each(0..4))
   rng.shuffle(edit pool)
-  plan = divide(pool, Settings { tag_length: 32, mismatches: 1 }, machine_with(8, 1000))
+  plan = divide(pool, one_tag(32, 1), machine_with(8, 1000))
   expect cost_of(plan) == Cost { returned: 0, lanes: 2 }
 }
 
@@ -115,7 +115,7 @@ test "ten samples get the best plan on a machine with many lanes too" {
 // ## Pools of ordinary size, on the default machine
 
 const lane_capacity = 400_000_000
-const exact_tags = Settings { tag_length: 5, mismatches: 0 }
+const exact_tags = one_tag(5, 0)
 
 // Samples with a kit's first `size` tags. The largest needs up to ten times the smallest's reads,
 // and together they fill `percent` of one lane.
@@ -143,7 +143,7 @@ test "plates that share a kit are placed in full, if each fills 85% of a lane" {
 }
 
 test "eight plates from different kits are placed in full, though many of their tags clash" {
-  settings = Settings { tag_length: 6, mismatches: 1 }
+  settings = one_tag(6, 1)
   size = each(24, 96, 288)
   var rng = random.new(each(0..2)), pool = List<Sample>()
   for number in 0..8 {
@@ -161,8 +161,8 @@ test "eight plates from different kits are placed in full, though many of their 
 
 fn tag_apart_from(edit rng: random.Rng, others: [Sample], settings: Settings) -> tags.Tag {
   loop {
-    tag: tags.Tag = List.filled_by(settings.tag_length, _ => tags.Base.all[rng.below(4)])
-    if not others.any(other => tags.clash(other.tag, tag, settings)) { return tag }
+    tag: tags.Tag = List.filled_by(settings.tag.length, _ => tags.Base.all[rng.below(4)])
+    if not others.any(other => tags.clash(other.tag, tag, settings.tag)) { return tag }
   }
 }
 
@@ -175,7 +175,7 @@ test "samples whose tags all differ use no more lanes than their reads need" {
 }
 
 test "no plan is worse than taking the samples as submitted, largest first or smallest first" {
-  settings = Settings { tag_length: 4, mismatches: 0 }
+  settings = one_tag(4, 0)
   machine = machine_with(64, 1000)
   var rng = random.new(each(0..40))
   pool = small_pool(edit rng, 60, 4).map(sample => Sample { ..sample, reads: 1 + rng.below(600) })

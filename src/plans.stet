@@ -2,7 +2,6 @@
 import ./lanes { Lane }
 import ./samples { Name, Sample }
 import ./sequencer { Sequencer, Settings }
-import ./tags
 
 pub type Plan {
   pub readonly machine: Sequencer,
@@ -37,7 +36,7 @@ pub spec fn Plan.accounts_for(self, pool: [Sample]) -> Bool {
 
 pub spec fn can_share_a_lane(pool: [Sample], settings: Settings, machine: Sequencer) -> Bool {
   pool.sum(sample => sample.reads) <= machine.lane_capacity and every j in 0..pool.size {
-    every i in 0..j { tags.are_apart(pool[i].tag, pool[j].tag, settings) }
+    every i in 0..j { samples.are_apart(pool[i], pool[j], settings) }
   }
 }
 
@@ -88,7 +87,7 @@ pub fn Plan.reason_for(self, sample: Sample) -> Reason {
       and every lane in @lanes { not lane.has_room_for(sample) }
     :tag_clash(name) => any lane in @lanes {
       lane.has_room_for(sample) and any member in lane.members {
-        member.name == name and not tags.are_apart(member.tag, sample.tag, @settings)
+        member.name == name and not samples.are_apart(member, sample, @settings)
       }
     }
   }

@@ -1,7 +1,7 @@
-import ./helpers { layout, machine_with, pool_of }
+import ./helpers { layout, machine_with, one_tag, pool_of }
 
 fn two_lanes_of_ten(lines: [Str]) -> Plan {
-  first_fit(pool_of(lines), Settings { tag_length: 4, mismatches: 1 }, machine_with(2, 10))
+  first_fit(pool_of(lines), one_tag(4, 1), machine_with(2, 10))
 }
 
 fn Plan.reasons(self) -> List<Reason> { @returned.map(sample => @reason_for(sample)) }

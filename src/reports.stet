@@ -2,7 +2,7 @@
 import ./clashes
 import ./plans { Plan, Reason }
 import ./samples { Sample }
-import ./sequencer { Settings }
+import ./sequencer { Settings, TagSettings }
 import ./sheet_format
 import ./submissions { Submission, max_samples }
 import ./tags
@@ -29,8 +29,8 @@ pub fn clash_report(submission: Submission, only: Size?) -> Text {
 
 fn clash_line(first: Sample, second: Sample, settings: Settings) -> Text {
   cause = clashes.cause(first.tag, second.tag, settings)
-  distance = tags.distance(first.tag, second.tag, settings.tag_length)
-  example = tags.spell(tags.ambiguous_read(first.tag, second.tag, settings))
+  distance = tags.distance(first.tag, second.tag, settings.tag.length)
+  example = tags.spell(tags.ambiguous_read(first.tag, second.tag, settings.tag))
   "CLASH {first.name} {second.name} cause={cause.name} distance={distance} read={example}\n"
 }
 
@@ -49,8 +49,8 @@ spec fn clash_lines(submission: Submission, pairs: [(Int, Int)]) -> [u8] {
   settings = submission.settings
   clash_lines(submission, pairs[..pairs.size - 1])
     + "CLASH {first.name} {second.name} cause={clashes.cause(first.tag, second.tag, settings).name}"
-    + " distance={tags.differences(first.tag, second.tag, settings.tag_length)} read="
-    + tags.spelling(tags.ambiguous_read(first.tag, second.tag, settings))
+    + " distance={tags.differences(first.tag, second.tag, settings.tag.length)} read="
+    + tags.spelling(tags.ambiguous_read(first.tag, second.tag, settings.tag))
     + "\n"
 }
 
@@ -60,7 +60,7 @@ pub type SheetStatus = draft | final
 pub fn sheet(plan: Plan, status: SheetStatus) -> Text {
   claim result == sheet_format.sheet_of(plan, status.name)
 
-  Settings { tag_length, mismatches } = plan.settings
+  TagSettings { length: tag_length, mismatches } = plan.settings.tag
   var text = "[Header]\nStatus,{status.name}\nTagLength,{tag_length}\nMismatches,{mismatches}\n"
 
   text.add("[Data]\nLane,Sample_ID,Index,Reads\n")

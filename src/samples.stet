@@ -1,5 +1,5 @@
-// What a scientist submits.
-import ./sequencer { Reads }
+// What a scientist submits, and when two samples could be confused.
+import ./sequencer { Reads, Settings }
 import ./tags { Tag }
 
 pub const max_name_size = 64
@@ -13,4 +13,15 @@ fn is_name(text: Str) -> Bool {
   1 <= text.size <= max_name_size
     and text[0] != '-'
     and text.bytes.all(byte => byte.is_letter() or byte.is_digit() or byte is '-' | '_')
+}
+
+pub spec fn are_apart(first: Sample, second: Sample, settings: Settings) -> Bool {
+  tags.are_apart(first.tag, second.tag, settings.tag)
+}
+
+// Whether some read could be taken for either sample.
+pub fn clash(first: Sample, second: Sample, settings: Settings) -> Bool {
+  claim result == not are_apart(first, second, settings)
+
+  tags.clash(first.tag, second.tag, settings.tag)
 }

@@ -2,7 +2,6 @@
 // could make a plan wasteful, but not unsafe.
 import ./samples { Sample }
 import ./sequencer { Sequencer, Settings }
-import ./tags
 
 // The effort to spend beyond one pass through the pool, counted in samples looked at. It's enough
 // to try every division of ten samples. Unlike a time limit, it gives a pool the same plan every
@@ -42,9 +41,7 @@ pub fn improve(
     pool,
     settings,
     machine,
-    clash_counts: pool.map(
-      sample => pool.count(other => tags.clash(sample.tag, other.tag, settings))
-    ),
+    clash_counts: pool.map(sample => pool.count(other => samples.clash(sample, other, settings))),
     waiting: List.filled_by(pool.size, at => at),
     division: List.filled(pool.size, none),
     loads: List.filled(machine.lanes, 0),
@@ -103,6 +100,6 @@ fn Search.ease_of_placing(self, at: Size, lanes_used: Size) -> (Int, Int, Int, I
 fn Search.count_member(edit self, at: Size, lane: Size, change: Int) {
   @loads[lane] += change * @pool[at].reads
   for other in @waiting {
-    if tags.clash(@pool[at].tag, @pool[other].tag, @settings) { @blockers[other][lane] += change }
+    if samples.clash(@pool[at], @pool[other], @settings) { @blockers[other][lane] += change }
   }
 }

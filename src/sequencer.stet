@@ -12,15 +12,17 @@ pub type Reads = Int where 1 <= it <= max_reads
 
 pub data Sequencer { lanes: LaneCount, lane_capacity: Reads, max_tag_length: TagLength }
 
-// How many letters of each tag are read, and how many of them may be misread. If half of them
+// How many letters of a tag are read, and how many of them may be misread. If half of them
 // could be, no two tags could be told apart.
-pub data Settings { tag_length: TagLength, mismatches: Size } where 2 * mismatches < tag_length
+pub data TagSettings { length: TagLength, mismatches: Size } where 2 * mismatches < length
+
+pub data Settings { tag: TagSettings }
 
 // What a scientist asks for, which may be more than the machine can do.
 pub data Proposal { tag_length: Int, mismatches: Int } where tag_length >= 1 and mismatches >= 0
 
 spec fn Proposal.gap_to(self, settings: Settings) -> Int {
-  (@tag_length - settings.tag_length).abs() + (@mismatches - settings.mismatches).abs()
+  (@tag_length - settings.tag.length).abs() + (@mismatches - settings.tag.mismatches).abs()
 }
 
 pub type Answer = agreed(Settings) | counteroffer(Settings)
@@ -30,23 +32,23 @@ pub fn Sequencer.negotiate(self, proposal: Proposal) -> Answer {
   claim (result is :agreed(_)) == (2 * proposal.mismatches < proposal.tag_length <= @max_tag_length)
   claim match result {
     :agreed(settings) =>
-      settings.tag_length == proposal.tag_length and settings.mismatches == proposal.mismatches
-    :counteroffer(settings) => settings.tag_length <= @max_tag_length
+      settings.tag.length == proposal.tag_length and settings.tag.mismatches == proposal.mismatches
+    :counteroffer(settings) => settings.tag.length <= @max_tag_length
   }
 
   // No settings that the machine accepts are nearer than the counteroffer. Where there's a tie, it
   // doesn't offer more letters or more mismatches than were asked for.
   claim if result is :counteroffer(offer) {
-    offer.tag_length <= proposal.tag_length
-      and offer.mismatches <= proposal.mismatches
+    offer.tag.length <= proposal.tag_length
+      and offer.tag.mismatches <= proposal.mismatches
       and every other: Settings {
-        if other.tag_length <= @max_tag_length { proposal.gap_to(offer) <= proposal.gap_to(other) }
+        if other.tag.length <= @max_tag_length { proposal.gap_to(offer) <= proposal.gap_to(other) }
       }
   }
 
   tag_length = min(proposal.tag_length, @max_tag_length)
   mismatches = min(proposal.mismatches, (tag_length - 1) / 2)
-  nearest = Settings { tag_length, mismatches }
+  nearest = Settings { tag: TagSettings { length: tag_length, mismatches } }
   is_as_asked = tag_length == proposal.tag_length and mismatches == proposal.mismatches
   if is_as_asked { :agreed(nearest) } else { :counteroffer(nearest) }
 }

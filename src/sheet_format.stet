@@ -17,13 +17,13 @@ pub spec fn sheet_of(plan: Plan, status: Str) -> [u8] {
 
 spec fn header(plan: Plan, status: Str) -> [u8] {
   "[Header]\nStatus,{status}\n"
-    + "TagLength,{plan.settings.tag_length}\nMismatches,{plan.settings.mismatches}\n"
+    + "TagLength,{plan.settings.tag.length}\nMismatches,{plan.settings.tag.mismatches}\n"
 }
 
 // A row for each member of the first `count` lanes.
 pub spec fn data_rows(plan: Plan, count: Int) -> [u8] {
   lane = plan.lanes.get(count - 1) else return []
-  data_rows(plan, count - 1) + lane_rows(count, lane.members, plan.settings.tag_length)
+  data_rows(plan, count - 1) + lane_rows(count, lane.members, plan.settings.tag.length)
 }
 
 pub spec fn lane_rows(number: Int, members: [Sample], tag_length: Size) -> [u8] {
@@ -42,12 +42,12 @@ spec fn index_of(sample: Sample, tag_length: Size) -> [Base] {
 pub proof fn no_read_fits_two_rows(plan: Plan, lane: Lane, i: Int, j: Int, letters: List<Base>) {
   require plan.lanes.has(lane) and 0 <= i < j < lane.members.size
 
-  spec length = plan.settings.tag_length
+  spec length = plan.settings.tag.length
   spec first = index_of(lane.members[i], length)
   spec second = index_of(lane.members[j], length)
-  claim not tags.is_ambiguous(letters, first, second, plan.settings)
+  claim not tags.is_ambiguous(letters, first, second, plan.settings.tag)
 
-  tags.no_read_is_ambiguous(first, second, plan.settings)
+  tags.no_read_is_ambiguous(first, second, plan.settings.tag)
 }
 
 // A row for each of the first `count` samples that are returned.

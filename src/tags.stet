@@ -1,5 +1,5 @@
 // Tags, and when two of them could be confused.
-import ./sequencer { Settings, TagLength, max_tag_length }
+import ./sequencer { TagLength, TagSettings, max_tag_length }
 
 pub table Base | letter: Str {
   a            | "A"
@@ -38,24 +38,24 @@ pub spec fn differences(first: [Base], second: [Base], length: Int) -> Int {
 }
 
 // Whether the machine could report `letters` for a sample with this tag, within the tolerance.
-pub spec fn is_within_tolerance(letters: [Base], tag: [Base], settings: Settings) -> Bool {
-  letters.size == settings.tag_length
-    and differences(letters, tag, settings.tag_length) <= settings.mismatches
+pub spec fn is_within_tolerance(letters: [Base], tag: [Base], settings: TagSettings) -> Bool {
+  letters.size == settings.length
+    and differences(letters, tag, settings.length) <= settings.mismatches
 }
 
 pub spec fn is_ambiguous(
   letters: [Base],
   first: [Base],
   second: [Base],
-  settings: Settings,
+  settings: TagSettings,
 ) -> Bool {
   is_within_tolerance(letters, first, settings) and is_within_tolerance(letters, second, settings)
 }
 
 // ## The same rule, in terms of two tags
 
-pub spec fn are_apart(first: [Base], second: [Base], settings: Settings) -> Bool {
-  differences(first, second, settings.tag_length) > 2 * settings.mismatches
+pub spec fn are_apart(first: [Base], second: [Base], settings: TagSettings) -> Bool {
+  differences(first, second, settings.length) > 2 * settings.mismatches
 }
 
 pub fn distance(first: Tag, second: Tag, length: TagLength) -> Size {
@@ -71,16 +71,16 @@ pub fn distance(first: Tag, second: Tag, length: TagLength) -> Size {
 
 // Whether some read could be taken for either tag. If so, `ambiguous_read` finds one, and if not,
 // `no_read_is_ambiguous` shows that there's none.
-pub fn clash(first: Tag, second: Tag, settings: Settings) -> Bool {
+pub fn clash(first: Tag, second: Tag, settings: TagSettings) -> Bool {
   claim result == not are_apart(first, second, settings)
 
-  distance(first, second, settings.tag_length) <= 2 * settings.mismatches
+  distance(first, second, settings.length) <= 2 * settings.mismatches
 }
 
-pub proof fn no_read_is_ambiguous(first: [Base], second: [Base], settings: Settings) {
+pub proof fn no_read_is_ambiguous(first: [Base], second: [Base], settings: TagSettings) {
   require are_apart(first, second, settings)
   claim every letters: List<Base> { not is_ambiguous(letters, first, second, settings) } by {
-    triangle_inequality(letters, first, second, settings.tag_length)
+    triangle_inequality(letters, first, second, settings.length)
   }
 }
 
@@ -92,11 +92,11 @@ proof fn triangle_inequality(letters: [Base], first: [Base], second: [Base], len
 }
 
 // Returns a read that's halfway between two tags, by following each in turn where they differ.
-pub fn ambiguous_read(first: Tag, second: Tag, settings: Settings) -> List<Base> {
+pub fn ambiguous_read(first: Tag, second: Tag, settings: TagSettings) -> List<Base> {
   claim if clash(first, second, settings) { is_ambiguous(result, first, second, settings) }
 
   var letters = List<Base>(), follows_second = false
-  for at in 0..settings.tag_length {
+  for at in 0..settings.length {
     invariant letters.size == at
     invariant differences(letters, second, at)
       == differences(letters, first, at) + Int(follows_second)

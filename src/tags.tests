@@ -1,7 +1,7 @@
 fn tag(word: Str) -> Tag { parse(word) else panic("not a tag") }
 
-fn words_clash(first: Str, second: Str, tag_length: TagLength, mismatches: Size) -> Bool {
-  clash(tag(first), tag(second), Settings { tag_length, mismatches })
+fn words_clash(first: Str, second: Str, length: TagLength, mismatches: Size) -> Bool {
+  clash(tag(first), tag(second), TagSettings { length, mismatches })
 }
 
 expect spell(tag("acGT")) == "ACGT"
@@ -38,7 +38,7 @@ fn could_be_read_as(word: Str, letters: Str, mismatches: Int) -> Bool {
 }
 
 test "short tags clash exactly when trying every read finds one that fits both" {
-  settings = Settings { tag_length: 3, mismatches: each(0, 1) }
+  settings = TagSettings { length: 3, mismatches: each(0, 1) }
   reads = words_of_size(3)
   words = [1, 2, 3, 4].flat_map(size => words_of_size(size))
   for first in words {
