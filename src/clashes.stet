@@ -1,12 +1,17 @@
 // Finds the pairs of samples in a pool whose tags could be confused.
 import ./samples { Sample }
 import ./sequencer { Settings, TagSettings, max_tag_length }
-import ./tags { Tag }
+import ./tags { TagOrEmpty }
 
 // Each pair holds two positions in the pool, the earlier one first.
 pub data Findings { total: Int = 0, listed: List<(Int, Int)> = [] }
 
-pub type Cause = identical | similar | shortened
+pub table Cause | word: Str {
+  identical     | "identical"
+  shortened     | "shortened"
+  tag2_unread   | "tag2-unread"
+  similar       | "similar"
+}
 
 // Counts the pairs that clash, and lists up to `max_listed` of them. With `only`, it looks at just
 // the pairs that include the sample at that position.
@@ -112,18 +117,28 @@ spec fn count_findings(pool: [Sample], settings: Settings, only: Size?, size: In
   })
 }
 
-// Why two tags clash. If they're `:shortened`, reading all of their letters would set them apart.
-pub fn cause(first: Tag, second: Tag, settings: Settings) -> Cause {
-  claim (result is :identical) == (first == second)
-  claim (result is :shortened)
-    == (tags.differences(first, second, first.size) > 2 * settings.tag.mismatches)
+// Why two samples clash. It's the first of the causes that applies.
+pub fn cause(first: Sample, second: Sample, settings: Settings) -> Cause {
+  spec in_whole_tag = tags.differences(first.tag, second.tag, first.tag.size)
+  spec in_whole_tag2 = tags.differences(first.tag2, second.tag2, first.tag2.size)
+  spec is_shortened = in_whole_tag > 2 * settings.tag.mismatches
+  claim (result is :identical) == (first.tag == second.tag and first.tag2 == second.tag2)
+  claim (result is :shortened) == is_shortened
+  claim (result is :tag2_unread)
+    == (not is_shortened and in_whole_tag2 > 2 * settings.tag.mismatches)
 
   // Shortening is only blamed if both tags have letters that aren't read.
-  claim if result is :shortened and not tags.are_apart(first, second, settings.tag) {
-    settings.tag.length < min(first.size, second.size)
+  claim if result is :shortened and not samples.are_apart(first, second, settings) {
+    settings.tag.length < min(first.tag.size, second.tag.size)
   }
 
-  if first == second { return :identical }
-  in_full = TagSettings { ..settings.tag, length: max_tag_length }
-  if tags.clash(first, second, in_full) { :similar } else { :shortened }
+  if first.tag == second.tag and first.tag2 == second.tag2 { return :identical }
+  if are_apart_in_full(first.tag, second.tag, settings.tag) { return :shortened }
+  if are_apart_in_full(first.tag2, second.tag2, settings.tag) { return :tag2_unread }
+  :similar
+}
+
+// Whether reading all of two tags' letters would set them apart, even if this machine can't.
+fn are_apart_in_full(first: TagOrEmpty, second: TagOrEmpty, settings: TagSettings) -> Bool {
+  not tags.clash(first, second, TagSettings { ..settings, length: max_tag_length })
 }

@@ -61,7 +61,8 @@ fn Scientist.negotiate(edit self, tag_length: Int, mismatches: Int) {
 }
 
 fn Scientist.add(edit self, entry: Entry) {
-  reply = @say("ADD {entry.name} {entry.tag} {entry.reads}")
+  plus = if entry.tag2.is_empty() { "" } else { "+" }
+  reply = @say("ADD {entry.name} {entry.tag}{plus}{entry.tag2} {entry.reads}")
   if @judge.entries.any(other => other.name == entry.name) {
     expect reply == "ERR duplicate-name\n"
   } else {
@@ -113,8 +114,13 @@ fn Scientist.expect_final(self, sheet: Str) {
   expect @draft == sheet.replace("final", "draft")
 }
 
+fn draw_tag(edit rng: random.Rng) -> Text {
+  length = 1 + rng.below(6)
+  judge.spelling(rng.below(4.pow(length)), length)
+}
+
 // Returns all that the server said.
-fn hold_dialogue(seed: u32) -> Text {
+fn hold_dialogue(seed: u32, has_second_tags: Bool) -> Text {
   var rng = random.new(seed), scientist = Scientist(1 + rng.below(3))
   for _ in 0..150 {
     name = names[rng.below(names.size)]
@@ -122,9 +128,9 @@ fn hold_dialogue(seed: u32) -> Text {
       0 => scientist.negotiate(3 + rng.below(2), rng.below(2))
       1 => scientist.negotiate(1 + rng.below(5), rng.below(3))
       2..=4 => {
-        length = 1 + rng.below(6)
-        tag = judge.spelling(rng.below(4.pow(length)), length)
-        scientist.add(Entry { name, tag, reads: 1 + rng.below(1 + rng.below(12)) })
+        tag = draw_tag(edit rng)
+        tag2: Text = if has_second_tags and rng.below(4) > 0 { draw_tag(edit rng) } else { "" }
+        scientist.add(Entry { name, tag, tag2, reads: 1 + rng.below(1 + rng.below(12)) })
       }
       5 => scientist.remove(name)
       6 => scientist.review()
@@ -139,16 +145,25 @@ fn hold_dialogue(seed: u32) -> Text {
 }
 
 test "whatever is said, every reply is true, and a sheet is final only while approved" (seed: u32) {
-  _ = hold_dialogue(seed)
+  _ = hold_dialogue(seed, has_second_tags: false)
+}
+
+test "every reply is true with second tags too" (seed: u32) {
+  _ = hold_dialogue(seed, has_second_tags: true)
 }
 
 test "the random dialogues reach each kind of reply that's judged" {
-  heard = List.filled_by(20, seed => hold_dialogue(u32(seed))).join("")
+  heard = List.filled_by(20, seed => hold_dialogue(u32(seed), has_second_tags: false)).join("")
   for part in ["\n3,", "\ntoo-large,", "\nno-room,", "\ntag-clash,", "\nOK final", "\nNOTE "] {
     expect heard.contains(part)
   }
 
   expect ["identical", "similar", "shortened"].all(cause => heard.contains(" cause={cause} "))
+}
+
+test "the dialogues with second tags reach each kind of reply that's new with them" {
+  heard = List.filled_by(20, seed => hold_dialogue(u32(seed), has_second_tags: true)).join("")
+  expect heard.contains(" cause=tag2-unread ")
 }
 
 test "CHECK lists 4,096 clashes at most, each once, and counts them all" {

@@ -1,7 +1,8 @@
 // Judges a reply's text by the words of SPEC.md and README.md. It shares no code with the server,
 // and decides whether tags can be confused by trying every possible read.
 
-pub data Entry { name: Text, tag: Text, reads: Int }
+// `tag2` is empty for a sample that has only one tag.
+pub data Entry { name: Text, tag: Text, tag2: Text, reads: Int }
 
 pub data Judge {
   lane_count: Int,
@@ -111,10 +112,12 @@ pub fn Judge.check_clashes(self, report: Str, only: Str?) {
 }
 
 fn Judge.check_clash(self, line: Str, first: Entry, second: Entry) {
-  cause = if first.tag == second.tag {
+  cause = if first.tag == second.tag and first.tag2 == second.tag2 {
     "identical"
   } else if unequal_letters(first.tag, second.tag) > 2 * @mismatches {
     "shortened"
+  } else if unequal_letters(first.tag2, second.tag2) > 2 * @mismatches {
+    "tag2-unread"
   } else {
     "similar"
   }

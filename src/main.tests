@@ -186,7 +186,7 @@ test "a name is taken until its sample is removed" with scenarios {
 test "a malformed sample is refused with its reason" with scenarios {
   with_server(() => {
     begin("ann")
-    expect ask("ann", "ADD liver ACGT") == "ERR usage ADD name tag reads\n"
+    expect ask("ann", "ADD liver ACGT") == "ERR usage ADD name tag[+tag2] reads\n"
     for name in ["a,b", "=A1", "-A1", "lëver", "x".repeat(65)] {
       expect ask("ann", "ADD {name} ACGT 1").starts_with("ERR bad-name ")
     }
@@ -225,6 +225,25 @@ test "reading fewer letters can make tags clash, and the full tags are kept" wit
       == "CLASH a b cause=shortened distance=1 read=ACGTAA\nOK clashes=1 listed=1\n"
     _ = ask("ann", "SETTINGS 8 1")
     expect ask("ann", "CHECK") == "OK clashes=0 listed=0\n"
+  })
+}
+
+test "a second tag that isn't read sets nothing apart, but CHECK says if it would" with scenarios {
+  (tag, other, cause) = each(
+    ("ACGT+AAAA", "acgt+aaaa", "identical"),
+    ("ACGT+AAAA", "ACGT+ACCC", "tag2-unread"),
+    ("ACGT+AAAA", "ACGT+AACC", "similar"),
+    ("ACGT+AAAA", "ACGT", "similar"),
+    ("ACGTAAAAAAA+AAAA", "ACGTAAAACCC+CCCC", "shortened"),
+    // This machine reads only twelve letters.
+    ("ACGT+AAAAAAAAAAAAAAA", "ACGT+AAAAAAAAAAAACCC", "tag2-unread"),
+    ("ACGTAAAAAAAAAAA", "ACGTAAAAAAAACCC", "shortened"),
+  )
+  with_server(() => {
+    begin("ann")
+    add_all("ann", ["a {tag} 1", "b {other} 1"])
+    expect ask("ann", "CHECK")
+      == "CLASH a b cause={cause} distance=0 read=ACGTAAAA\nOK clashes=1 listed=1\n"
   })
 }
 

@@ -17,7 +17,7 @@ pub type Command =
 // Each command's first word, and what follows it.
 table Verb | arguments: Str {
   settings | "tag-length mismatches"
-  add      | "name tag reads"
+  add      | "name tag[+tag2] reads"
   remove   | "name"
   check    | "[name]"
   review   | ""
@@ -37,7 +37,7 @@ pub fn parse(line: [u8]) -> Command {
     (:settings, [tag_length, mismatches]) => {
       :settings(parse_proposal(tag_length, mismatches) else fail Refusal.bad_settings)
     }
-    (:add, [name, tag, reads]) => :add(parse_sample(name, tag, reads))
+    (:add, [name, tag_word, reads]) => :add(parse_sample(name, tag_word, reads))
     (:remove, [name]) => :remove(name)
     (:check, []) => :check(none)
     (:check, [name]) => :check(name)
@@ -55,10 +55,12 @@ fn parse_proposal(length_word: Str, mismatches_word: Str) -> Proposal? {
   if tag_length >= 1 and mismatches >= 0 { Proposal { tag_length, mismatches } } else { none }
 }
 
-fn parse_sample(name: Str, tag: Str, reads: Str) -> Sample {
+fn parse_sample(name: Str, tag_word: Str, reads: Str) -> Sample {
+  (tag, tag2) = tag_word.cut('+')
   Sample {
     name: Name.of(name) else fail Refusal.bad_name,
     tag: tags.parse(tag) else fail Refusal.bad_tag,
+    tag2: if tag2 is some(word) { tags.parse(word) else fail Refusal.bad_tag } else { [] },
     reads: parse_reads(reads) else fail Refusal.bad_reads,
   }
 }

@@ -13,6 +13,30 @@ test "ADD is read as it was written" (number: Int, tag: Tag, reads: Reads) {
   expect parse(" add\t{name}  {letters} {reads} ") == command
 }
 
+test "a second tag is read as it was written" (tag: Tag, tag2: Tag) {
+  line = "ADD a {tags.spell(tag)}+{tags.spell(tag2)} 1"
+  command = Command.add(Sample { name: "a", tag, tag2, reads: 1 })
+  expect parse(line) == command
+  expect parse(line.lower_ascii()) == command
+}
+
+test "each of two tags follows the rules for one" {
+  long = "A".repeat(33)
+  for word in [
+    "ACGT+",
+    "+ACGT",
+    "+",
+    "AC++GT",
+    "AC+GT+AC",
+    "ACGT+ACGN",
+    "ACGN+ACGT",
+    "ACGT+{long}",
+    "{long}+ACGT",
+  ] {
+    expect parse("ADD a {word} 1") fails :bad_tag
+  }
+}
+
 expect parse("Remove LiVer") == :remove("LiVer")
 expect parse("Check LiVer") == :check("LiVer")
 

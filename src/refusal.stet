@@ -29,7 +29,8 @@ pub fn Refusal.reply(self) -> Text {
     :usage(form) => "usage {form}"
     :bad_settings => "bad-settings the tag length is a number from 1, and the mismatches from 0"
     :bad_name => "bad-name use up to {max_name_size} letters, digits, _ and -, but no - first"
-    :bad_tag => "bad-tag use up to {max_tag_length} of the letters A, C, G and T"
+    :bad_tag =>
+      "bad-tag use up to {max_tag_length} of the letters A, C, G and T, as tag or tag+tag2"
     :bad_reads => "bad-reads use a whole number from 1 to {max_reads}"
     :counteroffer(offer) =>
       "counteroffer tag-length={offer.tag.length} mismatches={offer.tag.mismatches}"

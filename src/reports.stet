@@ -28,10 +28,10 @@ pub fn clash_report(submission: Submission, only: Size?) -> Text {
 }
 
 fn clash_line(first: Sample, second: Sample, settings: Settings) -> Text {
-  cause = clashes.cause(first.tag, second.tag, settings)
+  cause = clashes.cause(first, second, settings)
   distance = tags.distance(first.tag, second.tag, settings.tag.length)
   example = tags.spell(tags.ambiguous_read(first.tag, second.tag, settings.tag))
-  "CLASH {first.name} {second.name} cause={cause.name} distance={distance} read={example}\n"
+  "CLASH {first.name} {second.name} cause={cause.word} distance={distance} read={example}\n"
 }
 
 // Whether `text` says just what `clashes.find` finds in this submission.
@@ -48,7 +48,7 @@ spec fn clash_lines(submission: Submission, pairs: [(Int, Int)]) -> [u8] {
   second = submission.pool.get(pair.1) else return []
   settings = submission.settings
   clash_lines(submission, pairs[..pairs.size - 1])
-    + "CLASH {first.name} {second.name} cause={clashes.cause(first.tag, second.tag, settings).name}"
+    + "CLASH {first.name} {second.name} cause={clashes.cause(first, second, settings).word}"
     + " distance={tags.differences(first.tag, second.tag, settings.tag.length)} read="
     + tags.spelling(tags.ambiguous_read(first.tag, second.tag, settings.tag))
     + "\n"

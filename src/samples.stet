@@ -1,12 +1,12 @@
 // What a scientist submits, and when two samples could be confused.
 import ./sequencer { Reads, Settings }
-import ./tags { Tag }
+import ./tags { Tag, TagOrEmpty }
 
 pub const max_name_size = 64
 
 pub type Name = Text where is_name(it)
 
-pub data Sample { name: Name, tag: Tag, reads: Reads }
+pub data Sample { name: Name, tag: Tag, tag2: TagOrEmpty = [], reads: Reads }
 
 // Such a name needs no quoting in a sample sheet, and a spreadsheet can't take it for a formula.
 fn is_name(text: Str) -> Bool {

@@ -10,6 +10,9 @@ pub table Base | letter: Str {
 
 pub type Tag = List<Base> where 1 <= it.size <= max_tag_length
 
+// A missing tag has no letters. Like any short tag, it may then be followed by anything.
+pub type TagOrEmpty = List<Base> where it.size <= max_tag_length
+
 pub fn parse(word: Str) -> Tag? {
   var bases = List<Base>()
   for letter in word.lower_ascii().chars { bases.push(try Base.from_name("{letter}")) }
@@ -58,7 +61,7 @@ pub spec fn are_apart(first: [Base], second: [Base], settings: TagSettings) -> B
   differences(first, second, settings.length) > 2 * settings.mismatches
 }
 
-pub fn distance(first: Tag, second: Tag, length: TagLength) -> Size {
+pub fn distance(first: TagOrEmpty, second: TagOrEmpty, length: TagLength) -> Size {
   claim result == differences(first, second, length)
 
   var total = 0
@@ -71,7 +74,7 @@ pub fn distance(first: Tag, second: Tag, length: TagLength) -> Size {
 
 // Whether some read could be taken for either tag. If so, `ambiguous_read` finds one, and if not,
 // `no_read_is_ambiguous` shows that there's none.
-pub fn clash(first: Tag, second: Tag, settings: TagSettings) -> Bool {
+pub fn clash(first: TagOrEmpty, second: TagOrEmpty, settings: TagSettings) -> Bool {
   claim result == not are_apart(first, second, settings)
 
   distance(first, second, settings.length) <= 2 * settings.mismatches
@@ -92,7 +95,7 @@ proof fn triangle_inequality(letters: [Base], first: [Base], second: [Base], len
 }
 
 // Returns a read that's halfway between two tags, by following each in turn where they differ.
-pub fn ambiguous_read(first: Tag, second: Tag, settings: TagSettings) -> List<Base> {
+pub fn ambiguous_read(first: TagOrEmpty, second: TagOrEmpty, settings: TagSettings) -> List<Base> {
   claim if clash(first, second, settings) { is_ambiguous(result, first, second, settings) }
 
   var letters = List<Base>(), follows_second = false
