@@ -1,7 +1,6 @@
 // One lane of a run. No code can make one that's over capacity or has two confusable samples.
-import ./samples { Sample, are_apart }
+import ./samples { Read, Sample, are_apart }
 import ./sequencer { Reads, Settings }
-import ./tags { Base }
 
 pub type Lane {
   pub readonly settings: Settings,
@@ -14,12 +13,12 @@ pub type Lane {
     every i in 0..j { are_apart(@members[i], @members[j], @settings) }
   }
 
-// No possible read lies within the tolerance of two samples in one lane.
-pub proof fn no_read_fits_two_members(lane: Lane, i: Int, j: Int, letters: List<Base>) {
+// No possible read fits two samples in one lane.
+pub proof fn no_read_fits_two_members(lane: Lane, i: Int, j: Int, letters: Read) {
   require 0 <= i < j < lane.members.size
-  claim not tags.is_ambiguous(letters, lane.members[i].tag, lane.members[j].tag, lane.settings.tag)
+  claim not letters.fits_both(lane.members[i], lane.members[j], lane.settings)
 
-  tags.no_read_is_ambiguous(lane.members[i].tag, lane.members[j].tag, lane.settings.tag)
+  samples.no_read_fits_both(lane.members[i], lane.members[j], lane.settings, letters)
 }
 
 pub fn Lane.new(settings: Settings, capacity: Reads) -> Lane { Lane { settings, capacity } }
@@ -35,7 +34,7 @@ pub spec fn Lane.can_take(self, sample: Sample) -> Bool {
     and every member in @members { are_apart(member, sample, @settings) }
 }
 
-// Returns the position of a member whose tag could be confused with this sample's.
+// Returns the position of a member that could be confused with this sample.
 pub fn Lane.find_clash(self, sample: Sample) -> Size? {
   claim match result {
     some(at) => at < @members.size and not are_apart(@members[at], sample, @settings)

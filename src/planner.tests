@@ -1,5 +1,5 @@
 import random
-import ./helpers { layout, machine_with, one_tag, pool_of }
+import ./helpers { layout, machine_with, one_tag, pool_of, two_tags }
 import ./judge
 import ./tags
 
@@ -44,10 +44,15 @@ test "of two equal samples, the earlier one is placed" {
 
 // ## A slow model, for four-letter tags with one misread
 
+fn differ_in_three(first: [tags.Base], second: [tags.Base]) -> Bool {
+  first.size == 4 and second.size == 4 and [0, 1, 2, 3].count(at => first[at] != second[at]) >= 3
+}
+
 fn can_be_one_lane(members: [Sample], capacity: Int) -> Bool {
   members.sum(member => member.reads) <= capacity and every j in 0..members.size {
     every i in 0..j {
-      [0, 1, 2, 3].count(at => members[i].tag[at] != members[j].tag[at]) >= 3
+      differ_in_three(members[i].tag, members[j].tag)
+        or differ_in_three(members[i].tag2, members[j].tag2)
     }
   }
 }
@@ -90,8 +95,8 @@ fn small_pool(edit rng: random.Rng, size: Size, letters: Int) -> List<Sample> {
   })
 }
 
-fn expect_best_plan(pool: [Sample], machine: Sequencer) {
-  plan = divide(pool, one_misread, machine)
+fn expect_best_plan(pool: [Sample], machine: Sequencer, settings: Settings = one_misread) {
+  plan = divide(pool, settings, machine)
   expect (plan.returned.size, plan.lanes_used()) == least_cost(pool, machine)
 }
 
@@ -109,6 +114,21 @@ test "ten samples get the best plan on a machine with many lanes too" {
   for round in 0..40 {
     pool = small_pool(edit rng, 10, 1 + round % 4)
     expect_best_plan(pool, machine_with(lanes, 6 + rng.below(10)))
+  }
+}
+
+test "up to ten samples get the best plan when both tags are read, though some have only one" {
+  lanes = each(1, 2, 3, 4, 8, 64)
+  var rng = random.new(lanes)
+  for round in 0..66 {
+    var pool = small_pool(edit rng, round % 11, 1 + round % 3)
+    for edit sample in pool {
+      if rng.below(5) > 0 {
+        sample.tag2 = List.filled_by(4, _ => tags.Base.all[rng.below(3)])
+      }
+    }
+
+    expect_best_plan(pool, machine_with(lanes, 6 + rng.below(20)), two_tags(4, 1, 4, 1))
   }
 }
 
@@ -139,6 +159,21 @@ test "plates that share a kit are placed in full, if each fills 85% of a lane" {
 
   rng.shuffle(edit pool)
   expect cost_of(divide(pool, exact_tags, machine_with(8, lane_capacity)))
+    == Cost { returned: 0, lanes: plates }
+}
+
+test "plates that share a kit of two tags are placed in full too" {
+  size = each(24, 48, 96, 384)
+  plates = each(4, 8)
+  var rng = random.new(each(0..4)), pool = List<Sample>()
+  for number in 0..plates {
+    for sample in plate(edit rng, "plate{number}", size / plates, 85) {
+      pool.push(Sample { ..sample, tag: sample.tag[..4], tag2: sample.tag[4..] })
+    }
+  }
+
+  rng.shuffle(edit pool)
+  expect cost_of(divide(pool, two_tags(4, 0, 1, 0), machine_with(8, lane_capacity)))
     == Cost { returned: 0, lanes: plates }
 }
 

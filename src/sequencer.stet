@@ -16,7 +16,8 @@ pub data Sequencer { lanes: LaneCount, lane_capacity: Reads, max_tag_length: Tag
 // could be, no two tags could be told apart.
 pub data TagSettings { length: TagLength, mismatches: Size } where 2 * mismatches < length
 
-pub data Settings { tag: TagSettings }
+// `tag2` is none if the second tag isn't read.
+pub data Settings { tag: TagSettings, tag2: TagSettings? = none }
 
 // What a scientist asks for, which may be more than the machine can do.
 pub data Proposal { tag_length: Int, mismatches: Int } where tag_length >= 1 and mismatches >= 0
