@@ -10,6 +10,7 @@ pub table Cause | word: Str {
   identical     | "identical"
   shortened     | "shortened"
   tag2_unread   | "tag2-unread"
+  tag2_missing  | "tag2-missing"
   similar       | "similar"
 }
 
@@ -122,20 +123,31 @@ pub fn cause(first: Sample, second: Sample, settings: Settings) -> Cause {
   spec in_whole_tag = tags.differences(first.tag, second.tag, first.tag.size)
   spec in_whole_tag2 = tags.differences(first.tag2, second.tag2, first.tag2.size)
   spec is_shortened = in_whole_tag > 2 * settings.tag.mismatches
+    or (settings.tag2 is some(settings2) and in_whole_tag2 > 2 * settings2.mismatches)
   claim (result is :identical) == (first.tag == second.tag and first.tag2 == second.tag2)
   claim (result is :shortened) == is_shortened
   claim (result is :tag2_unread)
-    == (not is_shortened and in_whole_tag2 > 2 * settings.tag.mismatches)
+    == (not is_shortened and settings.tag2 is none and in_whole_tag2 > 2 * settings.tag.mismatches)
+  claim (result is :tag2_missing)
+    == (not is_shortened
+      and settings.tag2 is not none
+      and (first.tag2.size == 0) != (second.tag2.size == 0))
 
-  // Shortening is only blamed if both tags have letters that aren't read.
+  // Shortening is only blamed if both samples have letters of the same tag that aren't read.
   claim if result is :shortened and not samples.are_apart(first, second, settings) {
     settings.tag.length < min(first.tag.size, second.tag.size)
+      or (settings.tag2 is some(settings2)
+        and settings2.length < min(first.tag2.size, second.tag2.size))
   }
 
   if first.tag == second.tag and first.tag2 == second.tag2 { return :identical }
   if are_apart_in_full(first.tag, second.tag, settings.tag) { return :shortened }
-  if are_apart_in_full(first.tag2, second.tag2, settings.tag) { return :tag2_unread }
-  :similar
+  match settings.tag2 {
+    some(settings2) if are_apart_in_full(first.tag2, second.tag2, settings2) => :shortened
+    none if are_apart_in_full(first.tag2, second.tag2, settings.tag) => :tag2_unread
+    some(_) if first.tag2.is_empty() != second.tag2.is_empty() => :tag2_missing
+    else => :similar
+  }
 }
 
 // Whether reading all of two tags' letters would set them apart, even if this machine can't.

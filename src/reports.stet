@@ -28,9 +28,17 @@ pub fn clash_report(submission: Submission, only: Size?) -> Text {
 }
 
 fn clash_line(first: Sample, second: Sample, settings: Settings) -> Text {
+  claim result == line_for(first, second, settings)
+
   cause = clashes.cause(first, second, settings)
-  distance = tags.distance(first.tag, second.tag, settings.tag.length)
-  example = tags.spell(tags.ambiguous_read(first.tag, second.tag, settings.tag))
+  letters = samples.ambiguous_read(first, second, settings)
+  var distance = "{tags.distance(first.tag, second.tag, settings.tag.length)}"
+  var example = tags.spell(letters.tag)
+  if settings.tag2 is some(settings2) {
+    distance.add("+{tags.distance(first.tag2, second.tag2, settings2.length)}")
+    example.add("+{tags.spell(letters.tag2)}")
+  }
+
   "CLASH {first.name} {second.name} cause={cause.word} distance={distance} read={example}\n"
 }
 
@@ -46,11 +54,20 @@ spec fn clash_lines(submission: Submission, pairs: [(Int, Int)]) -> [u8] {
   pair = pairs.last() else return []
   first = submission.pool.get(pair.0) else return []
   second = submission.pool.get(pair.1) else return []
-  settings = submission.settings
-  clash_lines(submission, pairs[..pairs.size - 1])
-    + "CLASH {first.name} {second.name} cause={clashes.cause(first, second, settings).word}"
-    + " distance={tags.differences(first.tag, second.tag, settings.tag.length)} read="
-    + tags.spelling(tags.ambiguous_read(first.tag, second.tag, settings.tag))
+  clash_lines(submission, pairs[..pairs.size - 1]) + line_for(first, second, submission.settings)
+}
+
+spec fn line_for(first: Sample, second: Sample, settings: Settings) -> [u8] {
+  letters = samples.ambiguous_read(first, second, settings)
+  start =
+    "CLASH {first.name} {second.name} cause={clashes.cause(first, second, settings).word}".bytes
+      + " distance={tags.differences(first.tag, second.tag, settings.tag.length)}"
+  settings2 = settings.tag2 else return start + " read=" + tags.spelling(letters.tag) + "\n"
+  start
+    + "+{tags.differences(first.tag2, second.tag2, settings2.length)} read="
+    + tags.spelling(letters.tag)
+    + "+"
+    + tags.spelling(letters.tag2)
     + "\n"
 }
 

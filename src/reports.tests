@@ -1,0 +1,18 @@
+import ./helpers { pool_of, two_tags }
+
+// A CLASH line after its names, when four letters of each tag are read.
+fn details(first: Str, second: Str) -> Text {
+  pool = pool_of(["a {first} 1", "b {second} 1"])
+  clash_line(pool[0], pool[1], two_tags(4, 0, 4, 1)).trim_prefix("CLASH a b ").trim_suffix("\n")
+}
+
+test details {
+  "ACGT+CCCC", "ACGT+CCCC"   => "cause=identical distance=0+0 read=ACGT+CCCC"
+  "ACGT", "ACGT"             => "cause=identical distance=0+0 read=ACGT+AAAA"
+  "ACGTA+CCCC", "ACGTC+CCCC" => "cause=shortened distance=0+0 read=ACGT+CCCC"
+  "ACGT+CCCCC", "ACGT+CCGGG" => "cause=shortened distance=0+2 read=ACGT+CCCG"
+  "ACGTA+CCCC", "ACGTC"      => "cause=shortened distance=0+0 read=ACGT+CCCC"
+  "ACGT", "ACGT+CC"          => "cause=tag2-missing distance=0+0 read=ACGT+CCAA"
+  "ACGT+CCCCC", "ACGT+CCCGG" => "cause=similar distance=0+1 read=ACGT+CCCC"
+  "ACG", "ACGT"              => "cause=similar distance=0+0 read=ACGT+AAAA"
+}
