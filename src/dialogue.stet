@@ -18,8 +18,12 @@ pub type Dialogue { machine: Sequencer, submission: Submission? = none }
 pub fn Dialogue.new(machine: Sequencer) -> Dialogue { Dialogue { machine } }
 
 pub fn Dialogue.greeting(self) -> Text {
-  Sequencer { lanes, lane_capacity, max_tag_length } = @machine
-  "OK ready lanes={lanes} lane-capacity={lane_capacity} max-tag-length={max_tag_length}\n"
+  Sequencer { lanes, lane_capacity, max_tag_length, tag2_direction } = @machine
+  ready = "OK ready lanes={lanes} lane-capacity={lane_capacity} max-tag-length={max_tag_length}"
+  match tag2_direction {
+    :forward => "{ready}\n"
+    :reverse => "{ready} tag2-direction=reverse\n"
+  }
 }
 
 pub fn Dialogue.has_begun(self) -> Bool { @submission is not none }
@@ -48,7 +52,7 @@ pub fn Dialogue.answer(edit self, command: Command) -> Text {
 
   claim if succeeds {
     match command {
-      :add(sample) => @pool() == old @pool() + [sample]
+      :add(sample) => @pool() == old @pool() + [sample.as_read_by(@machine)]
       :remove(name) => any at, sample in old @pool() {
         sample.name == name and @pool() == (old @pool()).without(at)
       }
@@ -122,7 +126,7 @@ fn Dialogue.negotiate(edit self, proposal: Proposal) -> Text {
 
 fn Dialogue.add(edit self, sample: Sample) -> Text {
   edit submission = @submission else fail Refusal.no_settings
-  submission.add(sample)
+  submission.add(sample.as_read_by(@machine))
   "OK added {sample.name} samples={submission.pool.size}\n"
 }
 

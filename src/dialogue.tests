@@ -21,11 +21,29 @@ type Scientist {
   heard: Text = "",
 }
 
-fn Scientist.new(lane_count: sequencer.LaneCount) -> Scientist {
-  var session =
-    Dialogue(Sequencer { lanes: lane_count, lane_capacity: capacity, max_tag_length: 4 })
+fn Scientist.new(
+  lane_count: sequencer.LaneCount,
+  tag2_direction: sequencer.Direction = :forward,
+) -> Scientist {
+  machine = Sequencer {
+    lanes: lane_count,
+    lane_capacity: capacity,
+    max_tag_length: 4,
+    tag2_direction,
+  }
+
+  var session = Dialogue(machine)
   _ = session.say("SETTINGS 3 0")
-  Scientist { session, judge: Judge { lane_count, capacity, tag_length: 3, mismatches: 0 } }
+  Scientist {
+    session,
+    judge: Judge {
+      lane_count,
+      capacity,
+      direction: tag2_direction.name,
+      tag_length: 3,
+      mismatches: 0,
+    },
+  }
 }
 
 fn Scientist.say(edit self, line: Str) -> Text {
@@ -121,7 +139,9 @@ fn draw_tag(edit rng: random.Rng) -> Text {
 
 // Returns all that the server said.
 fn hold_dialogue(seed: u32, has_second_tags: Bool) -> Text {
-  var rng = random.new(seed), scientist = Scientist(1 + rng.below(3))
+  var rng = random.new(seed)
+  direction = sequencer.Direction.all[if has_second_tags { rng.below(2) } else { 0 }]
+  var scientist = Scientist(1 + rng.below(3), direction)
   for _ in 0..150 {
     name = names[rng.below(names.size)]
     match rng.below(10) {

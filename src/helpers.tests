@@ -4,7 +4,7 @@ import ./sequencer { LaneCount, Reads, Sequencer, Settings, TagLength, TagSettin
 import ./tags
 
 pub fn machine_with(lanes: LaneCount, lane_capacity: Reads) -> Sequencer {
-  Sequencer { lanes, lane_capacity, max_tag_length: 32 }
+  Sequencer { lanes, lane_capacity, max_tag_length: 32, tag2_direction: :forward }
 }
 
 pub fn one_tag(length: TagLength, mismatches: Size) -> Settings {

@@ -7,6 +7,7 @@ pub data Entry { name: Text, tag: Text, tag2: Text, reads: Int }
 pub data Judge {
   lane_count: Int,
   capacity: Int,
+  direction: Text,
   tag_length: Int,
   mismatches: Int,
   entries: List<Entry> = [],
@@ -24,6 +25,14 @@ fn unequal_letters(first: Str, second: Str) -> Int {
   var count = 0
   for at in 0..min(first.size, second.size) { count += Int(first[at] != second[at]) }
   count
+}
+
+// All of a sample's second tag, in the order and the letters that the machine sees.
+fn Judge.whole_tag2(self, entry: Entry) -> Text {
+  if @direction == "forward" { return entry.tag2 }
+  var backwards = ""
+  for letter in entry.tag2.lower_ascii().chars { backwards = "{letter}{backwards}" }
+  backwards.replace("a", "T").replace("t", "A").replace("c", "G").replace("g", "C")
 }
 
 fn Judge.could_be_read_as(self, entry: Entry, letters: Str) -> Bool {
@@ -116,7 +125,7 @@ fn Judge.check_clash(self, line: Str, first: Entry, second: Entry) {
     "identical"
   } else if unequal_letters(first.tag, second.tag) > 2 * @mismatches {
     "shortened"
-  } else if unequal_letters(first.tag2, second.tag2) > 2 * @mismatches {
+  } else if unequal_letters(@whole_tag2(first), @whole_tag2(second)) > 2 * @mismatches {
     "tag2-unread"
   } else {
     "similar"

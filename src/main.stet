@@ -4,20 +4,24 @@ import cli
 import net
 import tasks
 import server/listener
-import ./sequencer { LaneCount, Reads, Sequencer, TagLength }
+import ./sequencer { Direction, LaneCount, Reads, Sequencer, TagLength }
 import ./talk
 
-data Options is cli.Cli {
-  listen: net.Address,                 // where scientists connect
-  lanes: LaneCount = 8,                // the number of lanes in a run
-  lane_capacity: Reads = 400_000_000,  // the number of reads that one lane gives
-  max_tag_length: TagLength = 32,      // the most letters of a tag that the machine can read
+data Options {
+  listen: net.Address,                   // where scientists connect
+  lanes: LaneCount = 8,                  // the number of lanes in a run
+  lane_capacity: Reads = 400_000_000,    // the number of reads that one lane gives
+  max_tag_length: TagLength = 32,        // the most letters of a tag that the machine can read
+  tag2_direction: Direction = :forward,  // which way the machine reads a second tag
 }
+
+Options is cli.Cli { tag2_direction as "--tag2-direction" }
 
 // The exit code is 2 for a bad option, and 1 for any other failure.
 fn main() {
-  Options { listen: address, lanes, lane_capacity, max_tag_length } = cli.read<Options>("pool")
-  machine = Sequencer { lanes, lane_capacity, max_tag_length }
+  Options { listen: address, lanes, lane_capacity, max_tag_length, tag2_direction } =
+    cli.read<Options>("pool")
+  machine = Sequencer { lanes, lane_capacity, max_tag_length, tag2_direction }
   has_listened = listener.serve(
     address.host,
     address.port,

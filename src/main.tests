@@ -4,9 +4,13 @@ import server/scenarios { checkpoint, send_sigterm, wait, write_bytes }
 
 const greeting = "OK ready lanes=2 lane-capacity=100 max-tag-length=12\n"
 
-fn with_server(scenario: fn()) {
-  flags = "--listen 127.0.0.1:8090 --lanes 2 --lane-capacity 100 --max-tag-length 12"
+fn with_options(options: Str, scenario: fn()) {
+  flags = "--listen 127.0.0.1:8090 {options}"
   scenarios.run(main, settings: flags.words().list(), scenario)
+}
+
+fn with_server(scenario: fn()) {
+  with_options("--lanes 2 --lane-capacity 100 --max-tag-length 12", scenario)
 }
 
 // Sends a line on the named connection, which stays open, and returns what arrives within a second.
@@ -107,6 +111,22 @@ test "a command that arrives in pieces waits for its end" with scenarios {
 test "the machine has eight lanes unless the options say otherwise" with scenarios {
   scenarios.run(main, settings: ["--listen", "127.0.0.1:8090"], () => {
     expect receive("ann") == "OK ready lanes=8 lane-capacity=400000000 max-tag-length=32\n"
+  })
+}
+
+test "only a reverse machine's greeting gives its direction" with scenarios {
+  (direction, end) = each(("forward", ""), ("reverse", " tag2-direction=reverse"))
+  with_options("--tag2-direction {direction}", () => {
+    expect receive("ann") == "OK ready lanes=8 lane-capacity=400000000 max-tag-length=32{end}\n"
+  })
+}
+
+test "any other direction is a bad option" with scenarios {
+  direction = each("sideways", "Reverse", "rev", "1", "")
+  scenarios.run(main, autostart: false, () => {
+    since = checkpoint()
+    scenarios.start(["--listen", "127.0.0.1:8090", "--tag2-direction", direction])
+    expect since.exit_codes() == [2]
   })
 }
 
@@ -244,6 +264,20 @@ test "a second tag that isn't read sets nothing apart, but CHECK says if it woul
     add_all("ann", ["a {tag} 1", "b {other} 1"])
     expect ask("ann", "CHECK")
       == "CLASH a b cause={cause} distance=0 read=ACGTAAAA\nOK clashes=1 listed=1\n"
+  })
+}
+
+test "an unread second tag is judged in the machine's direction" with scenarios {
+  (direction, other, cause) = each(
+    ("forward", "AAA", "similar"),
+    ("forward", "CCC", "tag2-unread"),
+    ("reverse", "AAA", "tag2-unread"),
+    ("reverse", "CCC", "similar"),
+  )
+  with_options("--tag2-direction {direction}", () => {
+    _ = ask("ann", "SETTINGS 8 1")
+    add_all("ann", ["a ACGT+AAACCC 1", "b ACGT+{other} 1"])
+    expect ask("ann", "CHECK").starts_with("CLASH a b cause={cause} distance=0 read=ACGTAAAA\n")
   })
 }
 

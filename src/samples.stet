@@ -1,12 +1,21 @@
 // What a scientist submits, and when two samples could be confused.
-import ./sequencer { Reads, Settings }
+import ./sequencer { Reads, Sequencer, Settings }
 import ./tags { Base, Tag, TagOrEmpty }
 
 pub const max_name_size = 64
 
 pub type Name = Text where is_name(it)
 
+// A command has `tag2` as its kit prints it. From the pool on, it's as the machine reads it.
 pub data Sample { name: Name, tag: Tag, tag2: TagOrEmpty = [], reads: Reads }
+
+// The first tag is never turned. Neither is cut here, since the settings may change.
+pub fn Sample.as_read_by(self, machine: Sequencer) -> Sample {
+  claim result.name == @name and result.tag == @tag and result.reads == @reads
+  claim result.tag2 == tags.as_read(@tag2, machine.tag2_direction)
+
+  Sample { ..self, tag2: tags.as_read(@tag2, machine.tag2_direction) }
+}
 
 // Such a name needs no quoting in a sample sheet, and a spreadsheet can't take it for a formula.
 fn is_name(text: Str) -> Bool {

@@ -10,7 +10,15 @@ pub type LaneCount = Int where 1 <= it <= max_lanes
 // An amount of data, as a number of reads.
 pub type Reads = Int where 1 <= it <= max_reads
 
-pub data Sequencer { lanes: LaneCount, lane_capacity: Reads, max_tag_length: TagLength }
+// Whether a tag is read as its kit prints it, or from the other strand.
+pub type Direction = forward | reverse
+
+pub data Sequencer {
+  lanes: LaneCount,
+  lane_capacity: Reads,
+  max_tag_length: TagLength,
+  tag2_direction: Direction,
+}
 
 // How many letters of a tag are read, and how many of them may be misread. If half of them
 // could be, no two tags could be told apart.

@@ -1,5 +1,5 @@
 // Tags, and when two of them could be confused.
-import ./sequencer { TagLength, TagSettings, max_tag_length }
+import ./sequencer { Direction, TagLength, TagSettings, max_tag_length }
 
 pub table Base | letter: Str {
   a            | "A"
@@ -25,6 +25,39 @@ pub fn spell(bases: [Base]) -> Text {
   claim result == spelling(bases)
 
   bases.map(base => base.letter).join("")
+}
+
+// The letter that's opposite this one, on the other strand.
+table complement(base: Base) -> Base {
+  :a => :t
+  :c => :g
+  :g => :c
+  :t => :a
+}
+
+// The whole of a tag, as it's read in that direction.
+pub fn as_read(tag: TagOrEmpty, direction: Direction) -> TagOrEmpty {
+  claim result.size == tag.size
+  claim match direction {
+    :forward => result == tag
+    :reverse => every at in 0..tag.size {
+      (result[at], tag[tag.size - 1 - at]) is (:a, :t) | (:t, :a) | (:c, :g) | (:g, :c)
+    }
+  }
+
+  match direction {
+    :forward => tag
+    :reverse => tag.reversed().map(base => complement(base))
+  }
+}
+
+// So comparing two tags as they're read says whether they were submitted as equal.
+pub proof fn only_equal_tags_read_alike(
+  first: TagOrEmpty,
+  second: TagOrEmpty,
+  direction: Direction,
+) {
+  claim (as_read(first, direction) == as_read(second, direction)) == (first == second)
 }
 
 // ## The rule, in terms of reads

@@ -9,6 +9,10 @@ expect tag("A".repeat(32)).size == 32
 expect parse(each("", "ACGN", "ACGU", "AC-GT", "ÄCGT")) is none
 expect parse("A".repeat(33)) is none
 
+expect spell(as_read(tag("AACCGT"), :forward)) == "AACCGT"
+expect spell(as_read(tag("AACCGT"), :reverse)) == "ACGGTT"
+expect as_read([], :reverse).is_empty()
+
 test "tags have to differ in more than twice the tolerated letters" {
   expect words_clash("AAAAAA", "AAAAAA", 6, 0)
   expect not words_clash("AAAAAA", "AAAAAC", 6, 0)
