@@ -2,7 +2,7 @@
 import ./clashes
 import ./plans { Plan, Reason }
 import ./samples { Sample }
-import ./sequencer { Settings, TagSettings }
+import ./sequencer { Settings }
 import ./sheet_format
 import ./submissions { Submission, max_samples }
 import ./tags
@@ -77,10 +77,7 @@ pub type SheetStatus = draft | final
 pub fn sheet(plan: Plan, status: SheetStatus) -> Text {
   claim result == sheet_format.sheet_of(plan, status.name)
 
-  TagSettings { length: tag_length, mismatches } = plan.settings.tag
-  var text = "[Header]\nStatus,{status.name}\nTagLength,{tag_length}\nMismatches,{mismatches}\n"
-
-  text.add("[Data]\nLane,Sample_ID,Index,Reads\n")
+  var text = sheet_top(plan, status)
   var placed = 0
   spec above_data = text
   for at, lane in plan.lanes {
@@ -90,11 +87,11 @@ pub fn sheet(plan: Plan, status: SheetStatus) -> Text {
     spec above_lane = text
     spec placed_before = placed
     for row, member in lane.members {
-      invariant text == above_lane + sheet_format.lane_rows(at + 1, lane.members[..row], tag_length)
+      invariant text
+        == above_lane + sheet_format.lane_rows(at + 1, lane.members[..row], plan.settings)
       invariant placed == placed_before + row
 
-      tag_as_read = tags.spell(member.tag.first_items(tag_length))
-      text.add("{at + 1},{member.name},{tag_as_read},{member.reads}\n")
+      text.add(data_row(at + 1, member, plan.settings))
       placed += 1
     }
   }
@@ -109,6 +106,26 @@ pub fn sheet(plan: Plan, status: SheetStatus) -> Text {
 
   totals = "lanes={plan.lanes_used()} placed={placed} returned={plan.returned.size}"
   text + "OK {status.name} {totals}\n"
+}
+
+// All that comes before the first sample's row.
+fn sheet_top(plan: Plan, status: SheetStatus) -> Text {
+  Settings { tag, tag2 } = plan.settings
+  start = "[Header]\nStatus,{status.name}\nTagLength,{tag.length}\nMismatches,{tag.mismatches}\n"
+  settings2 = tag2 else return start + "[Data]\nLane,Sample_ID,Index,Reads\n"
+  start
+    + "Tag2Length,{settings2.length}\nMismatches2,{settings2.mismatches}\n"
+    + "Tag2Direction,{plan.machine.tag2_direction.name}\n"
+    + "[Data]\nLane,Sample_ID,Index,Index2,Reads\n"
+}
+
+fn data_row(number: Int, sample: Sample, settings: Settings) -> Text {
+  claim result == sheet_format.data_row(number, sample, settings)
+
+  index = tags.spell(sample.tag.first_items(settings.tag.length))
+  settings2 = settings.tag2 else return "{number},{sample.name},{index},{sample.reads}\n"
+  index2 = tags.spell(sample.tag2.first_items(settings2.length))
+  "{number},{sample.name},{index},{index2},{sample.reads}\n"
 }
 
 // The reason comes first, so that a sample named OK can't look like the end of the reply.

@@ -1,4 +1,4 @@
-import ./helpers { pool_of, two_tags }
+import ./helpers { machine_with, pool_of, two_tags }
 
 // A CLASH line after its names, when four letters of each tag are read.
 fn details(first: Str, second: Str) -> Text {
@@ -15,4 +15,28 @@ test details {
   "ACGT", "ACGT+CC"          => "cause=tag2-missing distance=0+0 read=ACGT+CCAA"
   "ACGT+CCCCC", "ACGT+CCCGG" => "cause=similar distance=0+1 read=ACGT+CCCC"
   "ACG", "ACGT"              => "cause=similar distance=0+0 read=ACGT+AAAA"
+}
+
+test "a sheet cuts each tag to its own length, and leaves a missing Index2 empty" {
+  pool = pool_of(["a AAAAA+CCCCC 1", "b AAAA+GG 2", "c AAAA 3", "d AAAA+CCCT 4"])
+  plan = plans.first_fit(pool, two_tags(4, 1, 3, 0), machine_with(2, 10))
+  expect sheet(plan, :final) == """
+    [Header]
+    Status,final
+    TagLength,4
+    Mismatches,1
+    Tag2Length,3
+    Mismatches2,0
+    Tag2Direction,forward
+    [Data]
+    Lane,Sample_ID,Index,Index2,Reads
+    1,a,AAAA,CCC,1
+    1,b,AAAA,GG,2
+    2,c,AAAA,,3
+    [Returned]
+    Reason,Sample_ID,Clashes_With
+    tag-clash,d,a
+    OK final lanes=2 placed=3 returned=1
+
+    """
 }

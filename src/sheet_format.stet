@@ -1,14 +1,16 @@
 // What a plan's sample sheet has to say, byte for byte. Only claims use this.
 import ./lanes { Lane }
 import ./plans { Plan }
-import ./samples { Sample }
+import ./samples { Read, Sample }
+import ./sequencer { Settings }
 import ./tags { Base }
 
 pub spec fn sheet_of(plan: Plan, status: Str) -> [u8] {
   claim "[Header]\nStatus,{status}".bytes.is_prefix_of(result)
 
   header(plan, status)
-    + "[Data]\nLane,Sample_ID,Index,Reads\n"
+    + tag2_header(plan)
+    + columns(plan.settings)
     + data_rows(plan, plan.lanes.size)
     + "[Returned]\nReason,Sample_ID,Clashes_With\n"
     + returned_rows(plan, plan.returned.size)
@@ -20,34 +22,60 @@ spec fn header(plan: Plan, status: Str) -> [u8] {
     + "TagLength,{plan.settings.tag.length}\nMismatches,{plan.settings.tag.mismatches}\n"
 }
 
+spec fn tag2_header(plan: Plan) -> [u8] {
+  settings2 = plan.settings.tag2 else return []
+  "Tag2Length,{settings2.length}\nMismatches2,{settings2.mismatches}\n"
+    + "Tag2Direction,{plan.machine.tag2_direction.name}\n"
+}
+
+spec fn columns(settings: Settings) -> [u8] {
+  match settings.tag2 {
+    none => "[Data]\nLane,Sample_ID,Index,Reads\n"
+    some(_) => "[Data]\nLane,Sample_ID,Index,Index2,Reads\n"
+  }
+}
+
 // A row for each member of the first `count` lanes.
 pub spec fn data_rows(plan: Plan, count: Int) -> [u8] {
   lane = plan.lanes.get(count - 1) else return []
-  data_rows(plan, count - 1) + lane_rows(count, lane.members, plan.settings.tag.length)
+  data_rows(plan, count - 1) + lane_rows(count, lane.members, plan.settings)
 }
 
-pub spec fn lane_rows(number: Int, members: [Sample], tag_length: Size) -> [u8] {
-  members.flat_map(member => {
-    index = tags.spelling(index_of(member, tag_length))
-    "{number},{member.name},".bytes + index + ",{member.reads}\n".bytes
-  })
+pub spec fn lane_rows(number: Int, members: [Sample], settings: Settings) -> [u8] {
+  members.flat_map(member => data_row(number, member, settings))
 }
 
-spec fn index_of(sample: Sample, tag_length: Size) -> [Base] {
-  sample.tag[..min(sample.tag.size, tag_length)]
+pub spec fn data_row(number: Int, sample: Sample, settings: Settings) -> [u8] {
+  start = "{number},{sample.name},".bytes + tags.spelling(index_of(sample, settings))
+  if settings.tag2 is none { return start + ",{sample.reads}\n" }
+  start + "," + tags.spelling(index2_of(sample, settings)) + ",{sample.reads}\n"
 }
 
-// Reads are sorted by the sheet's Index column and not by the submitted tags, so no read may fit
-// two of a lane's indexes either.
-pub proof fn no_read_fits_two_rows(plan: Plan, lane: Lane, i: Int, j: Int, letters: List<Base>) {
+spec fn index_of(sample: Sample, settings: Settings) -> [Base] {
+  sample.tag[..min(sample.tag.size, settings.tag.length)]
+}
+
+spec fn index2_of(sample: Sample, settings: Settings) -> [Base] {
+  settings2 = settings.tag2 else return []
+  sample.tag2[..min(sample.tag2.size, settings2.length)]
+}
+
+// Reads are sorted by the sheet's Index and Index2 columns and not by the submitted tags, so no
+// read may fit two of a lane's rows either.
+pub proof fn no_read_fits_two_rows(plan: Plan, lane: Lane, i: Int, j: Int, letters: Read) {
   require plan.lanes.has(lane) and 0 <= i < j < lane.members.size
 
-  spec length = plan.settings.tag.length
-  spec first = index_of(lane.members[i], length)
-  spec second = index_of(lane.members[j], length)
-  claim not tags.is_ambiguous(letters, first, second, plan.settings.tag)
+  spec settings = plan.settings
+  spec first = lane.members[i]
+  spec second = lane.members[j]
+  claim not (letters.fits(index_of(first, settings), index2_of(first, settings), settings)
+    and letters.fits(index_of(second, settings), index2_of(second, settings), settings))
 
-  tags.no_read_is_ambiguous(first, second, plan.settings.tag)
+  if tags.are_apart(first.tag, second.tag, settings.tag) {
+    tags.no_read_is_ambiguous(index_of(first, settings), index_of(second, settings), settings.tag)
+  } else if settings.tag2 is some(settings2) {
+    tags.no_read_is_ambiguous(index2_of(first, settings), index2_of(second, settings), settings2)
+  }
 }
 
 // A row for each of the first `count` samples that are returned.
