@@ -12,7 +12,7 @@ import ./submissions { Stage, Submission, max_samples }
 pub type Dialogue { machine: Sequencer, submission: Submission? = none }
   // Plans are for the machine in the greeting, with settings that it can read.
   claim if @submission is some(submission) {
-    submission.machine == @machine and submission.settings.tag.length <= @machine.max_tag_length
+    submission.machine == @machine and @machine.can_read(submission.settings)
   }
 
 pub fn Dialogue.new(machine: Sequencer) -> Dialogue { Dialogue { machine } }
@@ -43,9 +43,7 @@ pub fn Dialogue.answer(edit self, command: Command) -> Text {
 
   // The settings and the samples are those that the scientist last asked for.
   claim if succeeds and command is :settings(asked) {
-    @settings() is some(settings)
-      and settings.tag.length == asked.tag_length
-      and settings.tag.mismatches == asked.mismatches
+    @settings() is some(settings) and asked.asks_for(settings)
   } else {
     @settings() == old @settings()
   }
@@ -121,7 +119,7 @@ fn Dialogue.negotiate(edit self, proposal: Proposal) -> Text {
     @submission = Submission(@machine, settings)
   }
 
-  "OK agreed tag-length={settings.tag.length} mismatches={settings.tag.mismatches}\n"
+  "OK agreed {settings.terms()}\n"
 }
 
 fn Dialogue.add(edit self, sample: Sample) -> Text {
@@ -188,7 +186,7 @@ spec fn Dialogue.position_of(self, name: Text?) -> Size? {
 
 spec fn Dialogue.accepts(self, command: Command) -> Bool {
   match command {
-    :settings(asked) => 2 * asked.mismatches < asked.tag_length <= @machine.max_tag_length
+    :settings(asked) => @machine.accepts(asked)
     :add(sample) =>
       @submission is not none and @pool().size < max_samples and not @has_sample(sample.name)
     :remove(name) | :check(some(name)) => @has_sample(name)
@@ -202,13 +200,20 @@ spec fn Dialogue.accepts(self, command: Command) -> Bool {
 // The reply to a command that has just been carried out, other than CHECK.
 spec fn Dialogue.reply_to(self, command: Command) -> [u8] {
   match (command, @settings(), @stage()) {
-    (:settings(_), some(settings), _) =>
-      "OK agreed tag-length={settings.tag.length} mismatches={settings.tag.mismatches}\n"
+    (:settings(_), some(settings), _) => agreement_to(settings)
     (:add(sample), _, _) => "OK added {sample.name} samples={@pool().size}\n"
     (:remove(name), _, _) => "OK removed {name} samples={@pool().size}\n"
     (:review, _, :reviewed(plan)) => sheet_of(plan, "draft")
     (:review | :approve | :sheet, _, :approved(plan)) => sheet_of(plan, "final")
     (:quit, _, _) => "OK bye\n"
     else => []
+  }
+}
+
+spec fn agreement_to(settings: Settings) -> [u8] {
+  start = "OK agreed tag-length={settings.tag.length} mismatches={settings.tag.mismatches}".bytes
+  match settings.tag2 {
+    some(tag2) => start + " tag2-length={tag2.length} mismatches2={tag2.mismatches}\n"
+    none => start + "\n"
   }
 }

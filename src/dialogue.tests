@@ -65,16 +65,26 @@ fn Scientist.expect_change(edit self, reply: Str, expected: Str) {
   @is_approved = false
 }
 
-fn Scientist.negotiate(edit self, tag_length: Int, mismatches: Int) {
-  reply = @say("SETTINGS {tag_length} {mismatches}")
-  agreed = "OK agreed tag-length={tag_length} mismatches={mismatches}\n"
-  if tag_length > 4 or 2 * mismatches >= tag_length {
+fn Scientist.negotiate(edit self, tag_length: Int, mismatches: Int, tag2: (Int, Int)?) {
+  (tag2_length, mismatches2) = tag2 else (0, 0)
+  var line = "SETTINGS {tag_length} {mismatches}"
+  var agreed = "OK agreed tag-length={tag_length} mismatches={mismatches}"
+  var is_too_much = tag_length > 4 or 2 * mismatches >= tag_length
+  if tag2 is not none {
+    line.add(" {tag2_length} {mismatches2}")
+    agreed.add(" tag2-length={tag2_length} mismatches2={mismatches2}")
+    if tag2_length > 4 or 2 * mismatches2 >= tag2_length { is_too_much = true }
+  }
+
+  reply = @say(line)
+  asked = Judge { ..@judge, tag_length, mismatches, tag2_length, mismatches2 }
+  if is_too_much {
     expect reply.starts_with("ERR counteroffer ")
-  } else if (tag_length, mismatches) == (@judge.tag_length, @judge.mismatches) {
-    expect reply == agreed
+  } else if asked == @judge {
+    expect reply == "{agreed}\n"
   } else {
-    @judge = Judge { ..@judge, tag_length, mismatches }
-    @expect_change(reply, agreed)
+    @judge = asked
+    @expect_change(reply, "{agreed}\n")
   }
 }
 
@@ -144,9 +154,11 @@ fn hold_dialogue(seed: u32, has_second_tags: Bool) -> Text {
   var scientist = Scientist(1 + rng.below(3), direction)
   for _ in 0..150 {
     name = names[rng.below(names.size)]
+    asks_for_tag2 = has_second_tags and rng.below(3) > 0
+    pair2: (Int, Int)? = if asks_for_tag2 { (1 + rng.below(5), rng.below(2)) } else { none }
     match rng.below(10) {
-      0 => scientist.negotiate(3 + rng.below(2), rng.below(2))
-      1 => scientist.negotiate(1 + rng.below(5), rng.below(3))
+      0 => scientist.negotiate(3 + rng.below(2), rng.below(2), pair2)
+      1 => scientist.negotiate(1 + rng.below(5), rng.below(3), pair2)
       2..=4 => {
         tag = draw_tag(edit rng)
         tag2: Text = if has_second_tags and rng.below(4) > 0 { draw_tag(edit rng) } else { "" }
@@ -183,7 +195,9 @@ test "the random dialogues reach each kind of reply that's judged" {
 
 test "the dialogues with second tags reach each kind of reply that's new with them" {
   heard = List.filled_by(20, seed => hold_dialogue(u32(seed), has_second_tags: true)).join("")
-  expect heard.contains(" cause=tag2-unread ")
+  for part in ["=tag2-unread ", "=tag2-missing ", "+2 read=", ",forward\n", ",reverse\n", ",,"] {
+    expect heard.contains(part)
+  }
 }
 
 test "CHECK lists 4,096 clashes at most, each once, and counts them all" {

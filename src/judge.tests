@@ -10,6 +10,8 @@ pub data Judge {
   direction: Text,
   tag_length: Int,
   mismatches: Int,
+  tag2_length: Int = 0,  // This is 0 while the second tag isn't read.
+  mismatches2: Int = 0,
   entries: List<Entry> = [],
 }
 
@@ -39,9 +41,20 @@ fn Judge.could_be_read_as(self, entry: Entry, letters: Str) -> Bool {
   unequal_letters(entry.tag, letters) <= @mismatches
 }
 
+fn Judge.tag2_could_be_read_as(self, entry: Entry, letters: Str) -> Bool {
+  unequal_letters(@whole_tag2(entry), letters) <= @mismatches2
+}
+
+// Any first part can go with any second, so the two are looked for separately.
 fn Judge.could_confuse(self, first: Entry, second: Entry) -> Bool {
   reads_by_length[@tag_length].any(letters => {
     @could_be_read_as(first, letters) and @could_be_read_as(second, letters)
+  }) and @could_confuse_tag2(first, second)
+}
+
+fn Judge.could_confuse_tag2(self, first: Entry, second: Entry) -> Bool {
+  @tag2_length == 0 or reads_by_length[@tag2_length].any(letters => {
+    @tag2_could_be_read_as(first, letters) and @tag2_could_be_read_as(second, letters)
   })
 }
 
@@ -50,7 +63,15 @@ fn Judge.entry(self, name: Str) -> Entry {
 }
 
 pub fn Judge.check_sheet(self, sheet: Str, status: Str) {
-  (header, below_header) = sheet.cut_text("[Data]\nLane,Sample_ID,Index,Reads\n")
+  var settings = "TagLength,{@tag_length}\nMismatches,{@mismatches}\n", index_columns = "Index"
+  if @tag2_length > 0 {
+    settings.add(
+      "Tag2Length,{@tag2_length}\nMismatches2,{@mismatches2}\nTag2Direction,{@direction}\n"
+    )
+    index_columns.add(",Index2")
+  }
+
+  (header, below_header) = sheet.cut_text("[Data]\nLane,Sample_ID,{index_columns},Reads\n")
   (data_section, below_data) =
     (below_header else panic("no [Data]")).cut_text("[Returned]\nReason,Sample_ID,Clashes_With\n")
   var lines = (below_data else panic("no [Returned]")).lines()
@@ -58,17 +79,22 @@ pub fn Judge.check_sheet(self, sheet: Str, status: Str) {
   placed = data_section.lines().map(line => line.split(',').list())
   returned = lines.map(line => line.split(',').list())
 
-  expect header == "[Header]\nStatus,{status}\nTagLength,{@tag_length}\nMismatches,{@mismatches}\n"
+  expect header == "[Header]\nStatus,{status}\n{settings}"
   expect (placed + returned).map(row => "{row[1]}").sorted()
     == @entries.map(entry => entry.name).sorted()
 
   var lanes = List.filled(@lane_count, List<Entry>())
   for row in placed {
-    [lane, name, index, reads] = row else panic("not four columns")
+    [lane, name, ..] = row else panic("too few columns")
     entry = @entry(name)
     number = lane.to_int() else panic("not a lane")
     expect 1 <= number <= @lane_count
-    expect index == entry.tag.first_bytes(@tag_length) and reads == "{entry.reads}"
+    var indexes = "{entry.tag.first_bytes(@tag_length)}"
+    if @tag2_length > 0 {
+      indexes.add(",{@whole_tag2(entry).first_bytes(@tag2_length)}")
+    }
+
+    expect row[2..].join(",") == "{indexes},{entry.reads}"
     lanes[number - 1].push(entry)
   }
 
@@ -87,7 +113,10 @@ pub fn Judge.check_sheet(self, sheet: Str, status: Str) {
 fn Judge.check_lane(self, members: [Entry]) {
   expect members.sum(member => member.reads) <= @capacity
   for letters in reads_by_length[@tag_length] {
-    expect members.count(member => @could_be_read_as(member, letters)) <= 1
+    fitted = members.filter(member => @could_be_read_as(member, letters))
+    for at, second in fitted {
+      expect not fitted[..at].any(first => @could_confuse_tag2(first, second))
+    }
   }
 }
 
@@ -120,20 +149,32 @@ pub fn Judge.check_clashes(self, report: Str, only: Str?) {
   for at, (first, second) in pairs { @check_clash(lines[at], first, second) }
 }
 
-fn Judge.check_clash(self, line: Str, first: Entry, second: Entry) {
-  cause = if first.tag == second.tag and first.tag2 == second.tag2 {
-    "identical"
-  } else if unequal_letters(first.tag, second.tag) > 2 * @mismatches {
-    "shortened"
-  } else if unequal_letters(@whole_tag2(first), @whole_tag2(second)) > 2 * @mismatches {
-    "tag2-unread"
-  } else {
-    "similar"
-  }
+fn Judge.cause(self, first: Entry, second: Entry) -> Str {
+  is_tag2_read = @tag2_length > 0
+  in_tag2 = unequal_letters(@whole_tag2(first), @whole_tag2(second))
+  if first.tag == second.tag and first.tag2 == second.tag2 { return "identical" }
+  if unequal_letters(first.tag, second.tag) > 2 * @mismatches { return "shortened" }
+  if is_tag2_read and in_tag2 > 2 * @mismatches2 { return "shortened" }
+  if not is_tag2_read and in_tag2 > 2 * @mismatches { return "tag2-unread" }
+  if is_tag2_read and (first.tag2 == "") != (second.tag2 == "") { return "tag2-missing" }
+  "similar"
+}
 
-  distance = unequal_letters(first.tag.first_bytes(@tag_length), second.tag)
-  letters = line.last_bytes(@tag_length)
-  expect line == "CLASH {first.name} {second.name} cause={cause} distance={distance} read={letters}"
+fn Judge.check_clash(self, line: Str, first: Entry, second: Entry) {
+  (start, example) = line.cut_text(" read=")
+  (letters, letters2) = (example else panic("no read")).cut('+')
   expect reads_by_length[@tag_length].has(letters)
   expect @could_be_read_as(first, letters) and @could_be_read_as(second, letters)
+
+  var distance = "{unequal_letters(first.tag.first_bytes(@tag_length), second.tag)}"
+  expect (letters2 is not none) == (@tag2_length > 0)
+  if letters2 is some(part) {
+    expect reads_by_length[@tag2_length].has(part)
+    expect @tag2_could_be_read_as(first, part) and @tag2_could_be_read_as(second, part)
+    distance2 = unequal_letters(@whole_tag2(first).first_bytes(@tag2_length), @whole_tag2(second))
+    distance.add("+{distance2}")
+  }
+
+  expect start
+    == "CLASH {first.name} {second.name} cause={@cause(first, second)} distance={distance}"
 }

@@ -172,9 +172,10 @@ test "settings that can't be met get a counteroffer, which can be taken up" with
   })
 }
 
-test "settings have to be two numbers in range" with scenarios {
+test "settings have to be pairs of numbers in range" with scenarios {
   with_server(() => {
-    expect ask("ann", "SETTINGS 8") == "{greeting}ERR usage SETTINGS tag-length mismatches\n"
+    expect ask("ann", "SETTINGS 8")
+      == "{greeting}ERR usage SETTINGS tag-length mismatches [tag2-length mismatches2]\n"
     for numbers in ["0 0", "8 -1", "eight 1", "8 1.5", "99999999999999999999 1"] {
       expect ask("ann", "SETTINGS {numbers}").starts_with("ERR bad-settings ")
     }

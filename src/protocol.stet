@@ -1,7 +1,7 @@
 // Parses a line into a command. Every value's range is checked here, where it comes in.
 import ./refusal { Refusal }
 import ./samples { Name, Sample }
-import ./sequencer { Proposal, Reads }
+import ./sequencer { Proposal, Reads, TagProposal }
 import ./tags
 
 pub type Command =
@@ -16,7 +16,7 @@ pub type Command =
 
 // Each command's first word, and what follows it.
 table Verb | arguments: Str {
-  settings | "tag-length mismatches"
+  settings | "tag-length mismatches [tag2-length mismatches2]"
   add      | "name tag[+tag2] reads"
   remove   | "name"
   check    | "[name]"
@@ -34,9 +34,11 @@ pub fn parse(line: [u8]) -> Command {
   first = words.first() else fail Refusal.unknown_command
   verb = Verb.from_name(first.lower_ascii()) else fail Refusal.unknown_command
   match (verb, words[1..]) {
-    (:settings, [tag_length, mismatches]) => {
-      :settings(parse_proposal(tag_length, mismatches) else fail Refusal.bad_settings)
-    }
+    (:settings, [length, mismatches]) => :settings(Proposal { tag: parse_pair(length, mismatches) })
+    (:settings, [length, mismatches, length2, mismatches2]) => :settings(Proposal {
+      tag: parse_pair(length, mismatches),
+      tag2: parse_pair(length2, mismatches2),
+    })
     (:add, [name, tag_word, reads]) => :add(parse_sample(name, tag_word, reads))
     (:remove, [name]) => :remove(name)
     (:check, []) => :check(none)
@@ -49,10 +51,11 @@ pub fn parse(line: [u8]) -> Command {
   }
 }
 
-fn parse_proposal(length_word: Str, mismatches_word: Str) -> Proposal? {
-  tag_length = try length_word.to_int()
-  mismatches = try mismatches_word.to_int()
-  if tag_length >= 1 and mismatches >= 0 { Proposal { tag_length, mismatches } } else { none }
+fn parse_pair(length_word: Str, mismatches_word: Str) -> TagProposal {
+  length = length_word.to_int() else fail Refusal.bad_settings
+  mismatches = mismatches_word.to_int() else fail Refusal.bad_settings
+  if length < 1 or mismatches < 0 { fail Refusal.bad_settings }
+  TagProposal { length, mismatches }
 }
 
 fn parse_sample(name: Str, tag_word: Str, reads: Str) -> Sample {

@@ -1,9 +1,14 @@
 // The claims on a dialogue start from a parsed command, so these check that it's what was typed.
 import ./tags { Tag }
 
-test "SETTINGS is read as it was written" (proposal: Proposal) {
-  expect parse("SETTINGS {proposal.tag_length} {proposal.mismatches}") == :settings(proposal)
+test "SETTINGS is read as it was written" (tag: TagProposal, tag2: TagProposal) {
+  line = "SETTINGS {tag.length} {tag.mismatches}"
+  expect parse(line) == :settings(Proposal { tag })
+  expect parse("{line} {tag2.length} {tag2.mismatches}") == :settings(Proposal { tag, tag2 })
 }
+
+expect parse("SETTINGS{" 1".repeat(each(0, 1, 3, 5, 6))}") fails :usage(_)
+expect parse("SETTINGS {each("0 0 8 1", "99 1 0 0", "8 1 8 -1", "8 1 x 1")}") fails :bad_settings
 
 test "ADD is read as it was written" (number: Int, tag: Tag, reads: Reads) {
   name = "Liver_{number}"

@@ -32,8 +32,7 @@ pub fn Refusal.reply(self) -> Text {
     :bad_tag =>
       "bad-tag use up to {max_tag_length} of the letters A, C, G and T, as tag or tag+tag2"
     :bad_reads => "bad-reads use a whole number from 1 to {max_reads}"
-    :counteroffer(offer) =>
-      "counteroffer tag-length={offer.tag.length} mismatches={offer.tag.mismatches}"
+    :counteroffer(offer) => "counteroffer {offer.terms()}"
     :no_settings => "no-settings send SETTINGS first"
     :duplicate_name => "duplicate-name"
     :too_many_samples => "too-many-samples"
