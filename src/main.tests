@@ -1,6 +1,7 @@
 // These tests run the real main on a simulated network and clock.
 import tasks
 import server/scenarios { checkpoint, send_sigterm, wait, write_bytes }
+import ./judge
 
 const greeting = "OK ready lanes=2 lane-capacity=100 max-tag-length=12\n"
 
@@ -389,6 +390,180 @@ test "scientists who submit at once each get a sheet of their own" with scenario
       expect replies[i].contains("Reads\n1,a,{tag},100\n[Returned]")
       expect replies[i].ends_with("OK final lanes=1 placed=1 returned=0\n")
     }
+  })
+}
+
+// ## Reading the second tag
+
+const agreed_on_both = "OK agreed tag-length=4 mismatches=1 tag2-length=4 mismatches2=1\n"
+const no_clashes = "OK clashes=0 listed=0\n"
+
+// Submits three samples that share a lane only while both tags are read.
+fn begin_with_two_tags(connection: Str) {
+  _ = receive(connection)
+  expect ask(connection, "SETTINGS 4 1 4 1") == agreed_on_both
+  add_all(connection, ["a AAAA+CCCC 100", "b AAAA+gggg 100", "c TTTT+CCCC 100"])
+}
+
+test "samples that share one tag are told apart by the other" with scenarios {
+  with_options("", () => {
+    begin_with_two_tags("ann")
+    expect ask("ann", "CHECK") == no_clashes
+    expect ask("ann", "REVIEW") == """
+      [Header]
+      Status,draft
+      TagLength,4
+      Mismatches,1
+      Tag2Length,4
+      Mismatches2,1
+      Tag2Direction,forward
+      [Data]
+      Lane,Sample_ID,Index,Index2,Reads
+      1,a,AAAA,CCCC,100
+      1,b,AAAA,GGGG,100
+      1,c,TTTT,CCCC,100
+      [Returned]
+      Reason,Sample_ID,Clashes_With
+      OK draft lanes=1 placed=3 returned=0
+
+      """
+  })
+}
+
+test "a sample with no second tag clashes with all that share its first" with scenarios {
+  (options, end) = each(
+    ("", "2,d,AAAA,,100\n[Returned]\nReason,Sample_ID,Clashes_With\nOK "),
+    ("--lanes 1", "[Returned]\nReason,Sample_ID,Clashes_With\ntag-clash,d,a\nOK "),
+  )
+  with_options(options, () => {
+    begin_with_two_tags("ann")
+    _ = ask("ann", "REVIEW")
+    add_all("ann", ["d AAAA 100"])
+    expect ask("ann", "CHECK d") == """
+      CLASH a d cause=tag2-missing distance=0+0 read=AAAA+CCCC
+      CLASH b d cause=tag2-missing distance=0+0 read=AAAA+GGGG
+      OK clashes=2 listed=2
+
+      """
+    rows = "1,a,AAAA,CCCC,100\n1,b,AAAA,GGGG,100\n1,c,TTTT,CCCC,100\n"
+    expect ask("ann", "REVIEW").contains("Reads\n{rows}{end}")
+  })
+}
+
+test "changing any of the four numbers, or dropping two, cancels a review or an approval"
+    with scenarios {
+  numbers = each("5 1 4 1", "4 0 4 1", "4 1 5 1", "4 1 4 0", "4 1")
+  (steps, note) = each(("REVIEW", ""), ("REVIEW\nAPPROVE", "NOTE approval-canceled\n"))
+  with_options("", () => {
+    begin_with_two_tags("ann")
+    _ = ask("ann", steps)
+    expect ask("ann", "SETTINGS {numbers}").starts_with("{note}OK agreed ")
+    expect ask("ann", "SHEET") == not_approved
+    expect ask("ann", "APPROVE") == not_reviewed
+  })
+}
+
+test "two numbers stop the second tag from being read, and it's kept for later" with scenarios {
+  with_options("", () => {
+    begin_with_two_tags("ann")
+    _ = ask("ann", "REVIEW")
+    sheet = ask("ann", "APPROVE")
+    expect ask("ann", "SETTINGS 4 1 4 1") == agreed_on_both
+    expect ask("ann", "SHEET") == sheet
+    expect ask("ann", "SETTINGS 4 1 4 0").starts_with("NOTE approval-canceled\nOK agreed ")
+    _ = ask("ann", "REVIEW\nAPPROVE")
+
+    expect ask("ann", "SETTINGS 4 1")
+      == "NOTE approval-canceled\nOK agreed tag-length=4 mismatches=1\n"
+    expect ask("ann", "CHECK")
+      == "CLASH a b cause=tag2-unread distance=0 read=AAAA\nOK clashes=1 listed=1\n"
+    rows = "1,a,AAAA,100\n1,c,TTTT,100\n2,b,AAAA,100\n"
+    expect ask("ann", "REVIEW").contains("Mismatches,1\n[Data]\nLane,Sample_ID,Index,Reads\n{rows}")
+
+    expect ask("ann", "SETTINGS 4 1 4 1") == agreed_on_both
+    expect ask("ann", "APPROVE") == not_reviewed
+    expect ask("ann", "CHECK") == no_clashes
+  })
+}
+
+test "each part of a read has its own tolerance" with scenarios {
+  with_options("", () => {
+    _ = ask("ann", "SETTINGS 4 1 4 0")
+    add_all("ann", ["a AAAA+CCCC 100", "b AAAA+CCGG 100", "c AATT+CCCC 100"])
+    expect ask("ann", "CHECK")
+      == "CLASH a c cause=similar distance=2+0 read=AAAT+CCCC\nOK clashes=1 listed=1\n"
+    _ = ask("ann", "SETTINGS 4 1 4 1")
+    expect ask("ann", "CHECK") == """
+      CLASH a b cause=similar distance=0+2 read=AAAA+CCCG
+      CLASH a c cause=similar distance=2+0 read=AAAT+CCCC
+      CLASH b c cause=similar distance=2+2 read=AAAT+CCGC
+      OK clashes=3 listed=3
+
+      """
+  })
+}
+
+test "a reverse machine turns the whole second tag, and then cuts it" with scenarios {
+  clash = "CLASH a b cause=shortened distance=0+0 read=AACT+ACGG\nOK clashes=1 listed=1\n"
+  (direction, report, cut_rows, whole_rows) = each(
+    (
+      "forward",
+      no_clashes,
+      "1,a,AACT,AACC,100\n1,b,AACT,TTCC,100\n",
+      "1,a,AACT,AACCGT,100\n1,b,AACT,TTCCGT,100\n",
+    ),
+    (
+      "reverse",
+      clash,
+      "1,a,AACT,ACGG,100\n2,b,AACT,ACGG,100\n",
+      "1,a,AACT,ACGGTT,100\n1,b,AACT,ACGGAA,100\n",
+    ),
+  )
+  above_rows = "Tag2Direction,{direction}\n[Data]\nLane,Sample_ID,Index,Index2,Reads\n"
+  with_options("--tag2-direction {direction}", () => {
+    _ = ask("ann", "SETTINGS 4 0 4 0")
+    add_all("ann", ["a AACT+AACCGT 100", "b AACT+TTCCGT 100"])
+    expect ask("ann", "CHECK") == report
+    expect ask("ann", "REVIEW").contains("{above_rows}{cut_rows}")
+    _ = ask("ann", "SETTINGS 4 0 8 0")
+    expect ask("ann", "REVIEW").contains("{above_rows}{whole_rows}")
+  })
+}
+
+test "each pair of numbers is negotiated by itself, and a refusal changes neither" with scenarios {
+  with_options("--max-tag-length 10", () => {
+    _ = receive("ann")
+    expect ask("ann", "SETTINGS 10 1 10 1")
+      == "OK agreed tag-length=10 mismatches=1 tag2-length=10 mismatches2=1\n"
+    expect ask("ann", "SETTINGS 8 1 12 5")
+      == "ERR counteroffer tag-length=8 mismatches=1 tag2-length=10 mismatches2=4\n"
+    expect ask("ann", "SETTINGS 8 4 8 1")
+      == "ERR counteroffer tag-length=8 mismatches=3 tag2-length=8 mismatches2=1\n"
+    expect ask("ann", "SETTINGS 8 1 8").starts_with("ERR usage ")
+    expect ask("ann", "SETTINGS 8 1 0 0").starts_with("ERR bad-settings ")
+    for word in ["ACGT+", "+ACGT", "AC+GT+AC", "ACGT+ACGN", "ACGT+{"A".repeat(33)}"] {
+      expect ask("ann", "ADD a {word} 1").starts_with("ERR bad-tag ")
+    }
+
+    sheet = ask("ann", "REVIEW")
+    expect sheet.contains("\nTagLength,10\nMismatches,1\nTag2Length,10\nMismatches2,1\n")
+    expect sheet.contains("Reads\n[Returned]\nReason,Sample_ID,Clashes_With\nOK ")
+  })
+}
+
+// Eight letters. Numbers below 64 give tags that differ in at least three places.
+fn kit_tag(number: Size) -> Text {
+  digit_sum = number / 16 + number / 4 % 4 + number % 4
+  (judge.spelling(number, 3) + judge.spelling(digit_sum % 4, 1)).repeat(2)
+}
+
+test "a plate of 24 by 16 tags takes one lane, if both are read" with scenarios {
+  wells = List.filled_by(384, at => "ADD s{at} {kit_tag(at / 16)}+{kit_tag(at % 16)} 1000000")
+  with_options("--tag2-direction {each("forward", "reverse")}", () => {
+    _ = ask("ann", "SETTINGS 8 1 8 1\n{wells.join("\n")}")
+    expect ask("ann", "REVIEW").ends_with("OK draft lanes=1 placed=384 returned=0\n")
+    _ = ask("ann", "SETTINGS 8 1")
+    expect ask("ann", "REVIEW").ends_with("OK draft lanes=8 placed=192 returned=192\n")
   })
 }
 
