@@ -51,9 +51,10 @@ pub spec fn are_apart(first: Sample, second: Sample, settings: Settings) -> Bool
 pub fn clash(first: Sample, second: Sample, settings: Settings) -> Bool {
   claim result == not are_apart(first, second, settings)
 
-  if not tags.clash(first.tag, second.tag, settings.tag) { return false }
-  settings2 = settings.tag2 else return true
-  tags.clash(first.tag2, second.tag2, settings2)
+  // With one tag, there's no branch on its answer, which can be too hard to predict.
+  first_tags_clash = tags.clash(first.tag, second.tag, settings.tag)
+  settings2 = settings.tag2 else return first_tags_clash
+  first_tags_clash and tags.clash(first.tag2, second.tag2, settings2)
 }
 
 pub fn ambiguous_read(first: Sample, second: Sample, settings: Settings) -> Read {

@@ -98,10 +98,7 @@ pub fn distance(first: TagOrEmpty, second: TagOrEmpty, length: TagLength) -> Siz
   claim result == differences(first, second, length)
 
   var total = 0
-  for at in 0..length {
-    total += Int(at < first.size and at < second.size and first[at] != second[at])
-  }
-
+  for at in 0..min(length, min(first.size, second.size)) { total += Int(first[at] != second[at]) }
   total
 }
 
