@@ -623,8 +623,9 @@ test "a client that leaves a sheet unread for over half an hour is cut off" with
 }
 
 test "the largest submission can be sent whole before any reply is read" with scenarios {
-  additions =
-    List.filled_by(4096, at => "ADD {at.zero_pad(64)} {"ACGT".repeat(8)} 1000000000000000\r\n")
+  tag = "ACGT".repeat(8)
+  tag_word = each(tag, "{tag}+{tag}")
+  additions = List.filled_by(4096, at => "ADD {at.zero_pad(64)} {tag_word} 1000000000000000\r\n")
   with_server(() => {
     client = net.connect("127.0.0.1", 8090)
     client.add("SETTINGS 8 1\n{additions.join("")}QUIT\n")

@@ -9,7 +9,7 @@ import ./sequencer { Sequencer }
 
 const max_line_size = 1024
 
-// How much a client may send before it reads a reply. It's twice the largest pool's commands.
+// How much a client may send before it reads a reply. The largest pool's commands take 612 KiB.
 const max_read_ahead = 1 << 20
 
 // A person may be reading a sheet, even one that hasn't all arrived, and a submission ends with its
