@@ -5,7 +5,7 @@ A TCP server that checks whether DNA samples can share a sequencing run without 
     stet build
     tmp/main --listen 127.0.0.1:7400
 
-Three options describe the machine: `--lanes` (8 by default, at most 64), `--lane-capacity` (400000000 reads) and `--max-tag-length` (32, which is also the most).
+Four options describe the machine: `--lanes` (8 by default, at most 64), `--lane-capacity` (400000000 reads), `--max-tag-length` (32, which is also the most) and `--tag2-direction` (`forward` by default, or `reverse`).
 
 Each connection is one submission. There's no sign-in and nothing is saved, so keep the sheet.
 
@@ -55,10 +55,10 @@ A command is one line of up to 1,024 bytes, and blank lines are ignored. A longe
 
 | Command | What it does |
 |-|-|
-| `SETTINGS tag-length mismatches` | Agrees on how many letters are read, and how many may be misread. It has to come first. If the machine can't read that many, or half of them could be misread, `ERR counteroffer` gives the nearest settings that it would accept, with neither number raised. |
-| `ADD name tag reads` | Submits one of up to 4,096 samples. A name has up to 64 letters, digits, `_` and `-`, with no `-` first. A tag has up to 32 of A, C, G and T. |
+| `SETTINGS tag-length mismatches [tag2-length mismatches2]` | Agrees on how many letters of each tag are read, and how many may be misread. It has to come first. If the machine can't read that many, or half of them could be misread, `ERR counteroffer` gives the nearest settings that it would accept, with no number raised. Each pair of numbers is judged by itself. |
+| `ADD name tag[+tag2] reads` | Submits one of up to 4,096 samples. A name has up to 64 letters, digits, `_` and `-`, with no `-` first. Each tag has 1 to 32 of A, C, G and T. |
 | `REMOVE name` | Withdraws a sample. |
-| `CHECK [name]` | Counts the pairs that could be confused, or just one sample's, and lists up to 4,096, each with a read that fits both. The cause is `identical`, `similar`, or `shortened` if reading the whole tags would set them apart. |
+| `CHECK [name]` | Counts the pairs that could be confused, or just one sample's, and lists up to 4,096, each with its cause and a read that fits both. |
 | `REVIEW` | Divides the samples among the lanes, and shows the sheet, which is a draft until it's approved. |
 | `APPROVE` | Approves what was reviewed, and returns the final sheet. |
 | `SHEET` | Returns the final sheet again. |
@@ -66,43 +66,89 @@ A command is one line of up to 1,024 bytes, and blank lines are ignored. A longe
 
 Only names are case-sensitive. A tag is cut to the length that's read, and a shorter one is assumed to be followed by any letters at all.
 
+The cause of a clash is the first of these that applies:
+1. `identical`: the first tags as submitted are equal, and the second tags are equal or both absent.
+2. `shortened`: reading the whole of each tag that's being read would set them apart.
+3. `tag2-unread`: the second tag isn't read, and reading it whole, in the machine's direction and with the first's tolerance, would set them apart.
+4. `tag2-missing`: the second tag is read, and just one of them has one.
+5. `similar`.
+
 A sample is returned as `too-large` if it needs more than a whole lane, and as `no-room` if no lane has enough left. `tag-clash` means that every lane with room has a sample that it could be confused with, and names one of them.
 
 The server closes a connection after an unknown or overlong line if no settings have been agreed yet. It also does so with `ERR idle` after 30 minutes of silence (or one minute within a line), `ERR server-full` and `ERR shutting-down`. A client that stops reading a long reply for 30 minutes is cut off with no message.
 
+## A second tag
+A pool may mix samples with one tag and two, under any settings. Four numbers in `SETTINGS` have the second tag read. Two mean that it isn't, whatever was agreed before, but it's kept.
+
+When both are read, a read has two parts, and fits a sample if each part is within its own tolerance. Misread letters are never added across parts, and a sample with no second tag fits any second part.
+
+Always submit the second tag as your kit prints it. A machine whose greeting ends with `tag2-direction=reverse` reads it from the other strand: the whole tag backwards, swapping A with T and C with G, and then cut to the agreed length. First tags are never turned.
+
+    OK ready lanes=8 lane-capacity=400000000 max-tag-length=32 tag2-direction=reverse
+    > SETTINGS 4 1 4 0
+    OK agreed tag-length=4 mismatches=1 tag2-length=4 mismatches2=0
+    > ADD liver AACT+AACCGT 100
+    OK added liver samples=1
+    > ADD lung AACT+AACCAA 100
+    OK added lung samples=2
+    > ADD brain AACT 100
+    OK added brain samples=3
+    > CHECK
+    CLASH liver brain cause=tag2-missing distance=0+0 read=AACT+ACGG
+    CLASH lung brain cause=tag2-missing distance=0+0 read=AACT+TTGG
+    OK clashes=2 listed=2
+    > REVIEW
+    [Header]
+    Status,draft
+    TagLength,4
+    Mismatches,1
+    Tag2Length,4
+    Mismatches2,0
+    Tag2Direction,reverse
+    [Data]
+    Lane,Sample_ID,Index,Index2,Reads
+    1,liver,AACT,ACGG,100
+    1,lung,AACT,TTGG,100
+    2,brain,AACT,,100
+    [Returned]
+    Reason,Sample_ID,Clashes_With
+    OK draft lanes=2 placed=3 returned=0
+
+`CLASH` lines and `Index2` have the second tag as the machine reads it, and a missing one is at distance 0. While it isn't read, a `CLASH` line has just one distance and one part, and the sheet has neither `Index2` nor the three lines about it.
+
 ## What's proved
 Of the dialogue (`answer` in src/dialogue.stet):
 - A valid command is carried out, except that `CHECK` and `REVIEW` may be refused as `busy`. Any other is refused, and a refused command changes nothing.
-- After `OK agreed`, the settings that were asked for are in force until others are agreed. The pool is just the samples that were added and not removed.
-- A counteroffer is one that the machine accepts, and none is nearer, adding up the changes to both numbers (src/sequencer.stet).
-- Changing the settings or the samples cancels a review or an approval, and nothing else does. The reply says when an approval was canceled, and only approving a new review gives another.
+- After `OK agreed`, the settings that were asked for are in force until others are agreed. The pool is just the samples that were added and not removed, with each second tag turned if the machine is a reverse one.
+- A counteroffer is one that the machine accepts, and none is nearer, adding up the changes to each tag's two numbers (src/sequencer.stet).
+- Changing any of the four numbers, whether the second tag is read, or the samples, cancels a review or an approval, and nothing else does. The reply says when an approval was canceled, and only approving a new review gives another.
 - A final sheet is given only while approved. It shows the plan that was reviewed, which is for the current settings and samples.
 - In answer to a line, a connection sends only the dialogue's latest reply, a refusal or the greeting (src/talk.stet).
 
 Of a sheet:
 - Its text is exactly its plan's settings, rows, reasons and totals (src/sheet_format.stet).
-- No possible read is within the tolerance of two samples in one lane, by their tags or by the sheet's `Index`, and no lane is over capacity (src/lanes.stet).
+- No possible read fits two samples in one lane, by their tags or by the sheet's `Index` and `Index2`, in either direction, and no lane is over capacity (src/lanes.stet, src/sheet_format.stet).
 - Every sample is in exactly one lane or is returned. It's returned only if no lane of that plan could take it, and its reason is true (src/plans.stet).
 - If the whole pool can share one lane, it isn't split (src/submissions.stet).
 
 Of `CHECK`:
-- Two tags count as a clash exactly when some read is within the tolerance of both (src/tags.stet).
+- Two samples count as a clash exactly when some read fits both, and reading the second tag as well never makes a new clash (src/samples.stet).
 - The count is exact, even if the list was cut short. Every listed pair clashes, none is listed twice, and none is missing unless there are more than 4,096 (src/clashes.stet).
 - Each line has the pair's true cause and distance, and a read that fits both (src/reports.stet).
 
 The proofs begin at a parsed command, and end where a reply is handed to the connection. They're about the replies that are given, and don't rule out a panic, or a limit on time or memory, ending a connection.
 
 ## What's only tested
-- Parsing, the options and the greeting, which code a refusal has, and how letters, causes and `draft` or `final` are spelled.
+- Parsing, the options and the greeting, which code a refusal has, how a counteroffer is worded, and how letters, causes, directions and `draft` or `final` are spelled.
 - That `CHECK` and `REVIEW` are `busy` only when their work is canceled, as it is when a shutdown runs out of time. The proofs would let them always be.
 - That each line is answered once, even if the client pauses or sends a whole pool before it reads, that connections don't affect each other, and when they're closed.
 - That a full server turns a newcomer away, and keeps the submissions that it has (test/full.stet).
-- That the claims mean what this page says. A judge that shares no code with the server checks the sheets and clashes of random dialogues against every possible read of up to four letters (src/judge.tests).
-- How good a plan is (src/planner.tests). With up to ten samples, it returns the fewest possible, and then uses the fewest lanes, which is tested on 1 to 10 lanes and on 64. With more, the search is bounded, so a cleverer division may exist, most of all when the run is nearly full or many tags clash (NOTES.md has figures). Other pools like them may do worse, but in the tested pools of 24 to 384 samples with unequal reads, on eight lanes:
-  - plates that each fill 70% or 85% of a lane are placed in full, though their tags clash with other plates';
+- That the claims mean what this page says. A judge that shares no code with the server checks the sheets and clashes of random dialogues against every possible read of up to four letters in each part, in both directions (src/judge.tests).
+- How good a plan is (src/planner.tests). With up to ten samples, it returns the fewest possible, and then uses the fewest lanes, which is tested on 1 to 10 lanes and on 64, and with two tags on six of those. With more, the search is bounded, so a cleverer division may exist, most of all when the run is nearly full or many tags clash (NOTES.md has figures). Other pools like them may do worse, but in the tested pools of 24 to 384 samples with unequal reads, on eight lanes:
+  - plates that each fill 70% or 85% of a lane are placed in full, though their tags clash with other plates' (with two tags, only at 85%);
   - samples with no clashes use no more lanes than their reads need, and an overfull run of them returns at most one more than it has to.
 - That checking one sample doesn't go through every pair (src/clashes.tests).
-- The largest pools, several at once (test/run.stet). Measured by hand, reviewing 4,096 samples for 64 lanes took from 0.2 to 1.6 seconds, depending on the pool and the computer.
+- The largest pools, several at once (test/run.stet), and the largest with two tags (test/two_tags.stet). slow/timed.sh, which is run by hand, checks that no reply to that one takes ten seconds. Measured by hand, reviewing 4,096 samples with one tag or two for 64 lanes took from 0.2 to 1.6 seconds, depending on the pool and the computer.
 
 ## What's checked at run time
 The limits on names, tags and numbers are checked as a line is parsed. Any index or sum that the compiler couldn't prove safe is checked as it runs, and a failure ends only that connection.
