@@ -1,10 +1,10 @@
 # Notes
 
 ## Open questions about the spec
-None.
+- What should `SHEET even` do when the cut would let two samples of a lane be confused? The ticket doesn't say, and such a sheet would break rule 1. Under `SETTINGS 8 1`, `AAAAAAAA` and `AAAAACCC` may share a lane with `GGGGGG`, but cut to six letters they differ in just one. An empty `Index2` does the same to samples that only their second tags set apart. For now the command is refused as `cut-clash`. Giving such a pool an even sheet would take a `REVIEW` that plans for the cut, and the ticket keeps `REVIEW` as it is.
 
 ## Rules that must always hold
-1. No possible read fits two samples in one lane, by their tags or by the sheet's `Index` and `Index2`, whichever way the machine reads the second tag. A read fits a sample if each of its parts is within its own tolerance.
+1. No possible read fits two samples in one lane, by their tags or by the sheet's `Index` and `Index2`, whichever way the machine reads the second tag, and even after `SHEET even` has cut them. A read fits a sample if each of its parts is within its own tolerance.
 2. Changing the samples, any of the four numbers of the settings, or whether the second tag is read, cancels any earlier review or approval. A final sheet is always for the settings and the samples as they stand.
 3. Every sample is either in exactly one lane or returned with a reason.
 4. No lane is asked for more data than it can give.
@@ -12,6 +12,8 @@ None.
 6. Two samples are reported as a clash exactly when some read fits both, so reading the second tag as well never makes a new clash. Samples that can all share one lane aren't split.
 7. A refused command changes nothing, and `OK agreed` means that those settings are in force.
 8. A sheet says just what its plan does, and the final sheet has the plan that was reviewed.
+9. `SHEET even` changes nothing, and gives a sheet only while it's approved.
+10. On that sheet, every sample has the lane or the reason that was approved, and each index is the start of the approved one. A lane's `Index` values are all as long as its shortest approved one, and so are its `Index2` values.
 
 ## Other rules
 - The institute decides the number of lanes and their capacity, when it starts the server. A scientist negotiates only each tag's length and tolerance.
@@ -24,6 +26,7 @@ None.
 - There's no limit for each address. One computer on the institute's own network can take every connection, and keep them by sending a line every half hour. Others then get `ERR server-full`.
 - A clash is `shortened` or `tag2-unread` even if the letters that would settle it are beyond the machine's maximum.
 - A misread letter is one letter read as another. Inserted and dropped letters aren't considered.
+- One lane that can't be cut safely refuses the whole of `SHEET even`, since a sheet with that lane left uneven would be rejected too. The refusal names one pair, in the first such lane.
 - An empty pool can be reviewed and approved, and its sheet has no rows.
 - A last line with no newline isn't carried out, since it may have been cut short.
 - The same pool, submitted in the same order, always gets the same plan. The plan that takes the samples in the order submitted is kept unless another is better.
