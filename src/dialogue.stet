@@ -84,7 +84,7 @@ pub fn Dialogue.answer(edit self, command: Command) -> Text {
   // Whatever the command, a final sheet is only given for a plan that's approved now.
   claim if succeeds and result.starts_with("[Header]\nStatus,final") {
     @stage() is :approved(plan)
-      and result == sheet_of(plan, "final")
+      and result == sheet_of(plan, "final", :agreed)
       and @settings() == plan.settings
       and plan.accounts_for(@pool())
   }
@@ -203,8 +203,8 @@ spec fn Dialogue.reply_to(self, command: Command) -> [u8] {
     (:settings(_), some(settings), _) => agreement_to(settings)
     (:add(sample), _, _) => "OK added {sample.name} samples={@pool().size}\n"
     (:remove(name), _, _) => "OK removed {name} samples={@pool().size}\n"
-    (:review, _, :reviewed(plan)) => sheet_of(plan, "draft")
-    (:review | :approve | :sheet, _, :approved(plan)) => sheet_of(plan, "final")
+    (:review, _, :reviewed(plan)) => sheet_of(plan, "draft", :agreed)
+    (:review | :approve | :sheet, _, :approved(plan)) => sheet_of(plan, "final", :agreed)
     (:quit, _, _) => "OK bye\n"
     else => []
   }

@@ -1,5 +1,6 @@
 // Writes the replies that have many lines.
 import ./clashes
+import ./cuts { Cut, Lengths }
 import ./plans { Plan, Reason }
 import ./samples { Sample }
 import ./sequencer { Settings }
@@ -74,24 +75,24 @@ spec fn line_for(first: Sample, second: Sample, settings: Settings) -> [u8] {
 pub type SheetStatus = draft | final
 
 // The sample sheet, as CSV in three sections. None of its values can need quoting.
-pub fn sheet(plan: Plan, status: SheetStatus) -> Text {
-  claim result == sheet_format.sheet_of(plan, status.name)
+pub fn sheet(plan: Plan, status: SheetStatus, cut: Cut = :agreed) -> Text {
+  claim result == sheet_format.sheet_of(plan, status.name, cut)
 
   var text = sheet_top(plan, status)
   var placed = 0
   spec above_data = text
   for at, lane in plan.lanes {
-    invariant text == above_data + sheet_format.data_rows(plan, at)
+    invariant text == above_data + sheet_format.data_rows(plan, cut, at)
     invariant placed == plan.lanes[..at].sum(each => each.members.size)
 
+    lengths = cuts.lengths_in(lane, cut)
     spec above_lane = text
     spec placed_before = placed
     for row, member in lane.members {
-      invariant text
-        == above_lane + sheet_format.lane_rows(at + 1, lane.members[..row], plan.settings)
+      invariant text == above_lane + sheet_format.lane_rows(at + 1, lane.members[..row], lane, cut)
       invariant placed == placed_before + row
 
-      text.add(data_row(at + 1, member, plan.settings))
+      text.add(data_row(at + 1, member, plan.settings, lengths))
       placed += 1
     }
   }
@@ -119,12 +120,14 @@ fn sheet_top(plan: Plan, status: SheetStatus) -> Text {
     + "[Data]\nLane,Sample_ID,Index,Index2,Reads\n"
 }
 
-fn data_row(number: Int, sample: Sample, settings: Settings) -> Text {
-  claim result == sheet_format.data_row(number, sample, settings)
+fn data_row(number: Int, sample: Sample, settings: Settings, lengths: Lengths) -> Text {
+  spec shown = sample.tag.first_items(lengths.index)
+  spec shown2 = sample.tag2.first_items(lengths.index2)
+  claim result == sheet_format.data_row(number, sample, shown, shown2, settings)
 
-  index = tags.spell(sample.tag.first_items(settings.tag.length))
-  settings2 = settings.tag2 else return "{number},{sample.name},{index},{sample.reads}\n"
-  index2 = tags.spell(sample.tag2.first_items(settings2.length))
+  index = tags.spell(sample.tag.first_items(lengths.index))
+  if settings.tag2 is none { return "{number},{sample.name},{index},{sample.reads}\n" }
+  index2 = tags.spell(sample.tag2.first_items(lengths.index2))
   "{number},{sample.name},{index},{index2},{sample.reads}\n"
 }
 

@@ -40,3 +40,19 @@ test "a sheet cuts each tag to its own length, and leaves a missing Index2 empty
 
     """
 }
+
+test "an even sheet cuts each column of each lane by itself, and nothing else" {
+  pool = pool_of([
+    "a AAAAAA+CCCCC 1",
+    "b CCC+GGGG 2",
+    "c GGGGG+TT 3",
+    "d TTTTTT+ACGT 5",
+    "e ACGTAC 5",
+    "f A 11",
+  ])
+  plan = plans.first_fit(pool, two_tags(5, 0, 4, 0), machine_with(3, 10))
+  rows = "1,a,AAAAA,CCCC,1\n1,b,CCC,GGGG,2\n1,c,GGGGG,TT,3\n2,d,TTTTT,ACGT,5\n2,e,ACGTA,,5\n"
+  even_rows = "1,a,AAA,CC,1\n1,b,CCC,GG,2\n1,c,GGG,TT,3\n2,d,TTTTT,,5\n2,e,ACGTA,,5\n"
+  expect sheet(plan, :final).contains(rows)
+  expect sheet(plan, :final, :even) == sheet(plan, :final).replace(rows, even_rows)
+}

@@ -1,17 +1,18 @@
 // What a plan's sample sheet has to say, byte for byte. Only claims use this.
+import ./cuts { Cut }
 import ./lanes { Lane }
 import ./plans { Plan }
 import ./samples { Read, Sample }
 import ./sequencer { Settings }
 import ./tags { Base }
 
-pub spec fn sheet_of(plan: Plan, status: Str) -> [u8] {
+pub spec fn sheet_of(plan: Plan, status: Str, cut: Cut) -> [u8] {
   claim "[Header]\nStatus,{status}".bytes.is_prefix_of(result)
 
   header(plan, status)
     + tag2_header(plan)
     + columns(plan.settings)
-    + data_rows(plan, plan.lanes.size)
+    + data_rows(plan, cut, plan.lanes.size)
     + "[Returned]\nReason,Sample_ID,Clashes_With\n"
     + returned_rows(plan, plan.returned.size)
     + last_line(plan, status)
@@ -36,19 +37,33 @@ spec fn columns(settings: Settings) -> [u8] {
 }
 
 // A row for each member of the first `count` lanes.
-pub spec fn data_rows(plan: Plan, count: Int) -> [u8] {
+pub spec fn data_rows(plan: Plan, cut: Cut, count: Int) -> [u8] {
   lane = plan.lanes.get(count - 1) else return []
-  data_rows(plan, count - 1) + lane_rows(count, lane.members, plan.settings)
+  data_rows(plan, cut, count - 1) + lane_rows(count, lane.members, lane, cut)
 }
 
-pub spec fn lane_rows(number: Int, members: [Sample], settings: Settings) -> [u8] {
-  members.flat_map(member => data_row(number, member, settings))
+pub spec fn lane_rows(number: Int, members: [Sample], lane: Lane, cut: Cut) -> [u8] {
+  members.flat_map(member => {
+    data_row(
+      number,
+      member,
+      index_in(lane, member, cut),
+      index2_in(lane, member, cut),
+      lane.settings,
+    )
+  })
 }
 
-pub spec fn data_row(number: Int, sample: Sample, settings: Settings) -> [u8] {
-  start = "{number},{sample.name},".bytes + tags.spelling(index_of(sample, settings))
+pub spec fn data_row(
+  number: Int,
+  sample: Sample,
+  index: [Base],
+  index2: [Base],
+  settings: Settings,
+) -> [u8] {
+  start = "{number},{sample.name},".bytes + tags.spelling(index)
   if settings.tag2 is none { return start + ",{sample.reads}\n" }
-  start + "," + tags.spelling(index2_of(sample, settings)) + ",{sample.reads}\n"
+  start + "," + tags.spelling(index2) + ",{sample.reads}\n"
 }
 
 spec fn index_of(sample: Sample, settings: Settings) -> [Base] {
@@ -58,6 +73,25 @@ spec fn index_of(sample: Sample, settings: Settings) -> [Base] {
 spec fn index2_of(sample: Sample, settings: Settings) -> [Base] {
   settings2 = settings.tag2 else return []
   sample.tag2[..min(sample.tag2.size, settings2.length)]
+}
+
+pub spec fn index_in(lane: Lane, sample: Sample, cut: Cut) -> [Base] {
+  sizes = lane.members.map(member => index_of(member, lane.settings).size)
+  cut_among(index_of(sample, lane.settings), sizes, cut)
+}
+
+pub spec fn index2_in(lane: Lane, sample: Sample, cut: Cut) -> [Base] {
+  sizes = lane.members.map(member => index2_of(member, lane.settings).size)
+  cut_among(index2_of(sample, lane.settings), sizes, cut)
+}
+
+// An even sheet has the first letters of an index, as many as the shortest in its column and lane.
+spec fn cut_among(index: [Base], sizes: [Int], cut: Cut) -> [Base] {
+  if cut is :even and sizes.min() is some(shortest) and 0 <= shortest < index.size {
+    index[..shortest]
+  } else {
+    index
+  }
 }
 
 // Reads are sorted by the sheet's Index and Index2 columns and not by the submitted tags, so no
