@@ -1,5 +1,6 @@
 // One scientist's dialogue: carries out each command, and words its reply.
 import cores
+import ./cuts { Cut }
 import ./protocol { Command }
 import ./refusal { Refusal }
 import ./reports
@@ -34,7 +35,8 @@ fn Dialogue.is_approved(self) -> Bool {
 
 pub fn Dialogue.answer(edit self, command: Command) -> Text {
   // A valid command is carried out, and a refused one changes nothing.
-  claim succeeds == old @accepts(command) or (fails :busy and command is :check(_) | :review)
+  claim succeeds == old @accepts(command)
+    or (fails :busy and command is :check(_) | :review | :sheet(:even))
   claim if fails { identical(self, old self) }
   claim @machine == old @machine
   claim if command is :settings(asked) and @machine.negotiate(asked) is :counteroffer(nearest) {
@@ -84,7 +86,7 @@ pub fn Dialogue.answer(edit self, command: Command) -> Text {
   // Whatever the command, a final sheet is only given for a plan that's approved now.
   claim if succeeds and result.starts_with("[Header]\nStatus,final") {
     @stage() is :approved(plan)
-      and result == sheet_of(plan, "final", :agreed)
+      and result == sheet_of(plan, "final", cut_for(command))
       and @settings() == plan.settings
       and plan.accounts_for(@pool())
   }
@@ -102,7 +104,7 @@ fn Dialogue.carry_out(edit self, command: Command) -> Text {
     :check(name) => @check(name)
     :review => @review()
     :approve => @approve()
-    :sheet => @final_sheet()
+    :sheet(cut) => @final_sheet(cut)
     :quit => "OK bye\n"
   }
 }
@@ -150,19 +152,28 @@ fn Dialogue.check(self, name: Text?) -> Text {
 fn Dialogue.review(edit self) -> Text {
   edit submission = @submission else fail Refusal.no_settings
   submission = cores.compute(() => submission.reviewed()) else fail Refusal.busy
-  if submission.stage is :reviewed(plan) { reports.sheet(plan, :draft) } else { @final_sheet() }
+  if submission.stage is :reviewed(plan) {
+    reports.sheet(plan, :draft)
+  } else {
+    @final_sheet(:agreed)
+  }
 }
 
 fn Dialogue.approve(edit self) -> Text {
   edit submission = @submission else fail Refusal.no_settings
   submission.approve()
-  @final_sheet()
+  @final_sheet(:agreed)
 }
 
-fn Dialogue.final_sheet(self) -> Text {
+fn Dialogue.final_sheet(self, cut: Cut) -> Text {
   submission = @submission else fail Refusal.no_settings
   :approved(plan) = submission.stage else fail Refusal.not_approved
-  reports.sheet(plan, :final)
+  if cut is :even {
+    found = cores.compute(() => cuts.find_clash(plan)) else fail Refusal.busy
+    if found is some(clash) { fail Refusal.cut_clash(clash) }
+  }
+
+  reports.sheet(plan, :final, cut)
 }
 
 // ## Terms for the claims on `answer`
@@ -192,7 +203,8 @@ spec fn Dialogue.accepts(self, command: Command) -> Bool {
     :remove(name) | :check(some(name)) => @has_sample(name)
     :check(none) | :review => @submission is not none
     :approve => @stage() is not :submitting
-    :sheet => @stage() is :approved(_)
+    :sheet(:agreed) => @stage() is :approved(_)
+    :sheet(:even) => @stage() is :approved(plan) and cuts.find_clash(plan) is none
     :quit => true
   }
 }
@@ -204,10 +216,15 @@ spec fn Dialogue.reply_to(self, command: Command) -> [u8] {
     (:add(sample), _, _) => "OK added {sample.name} samples={@pool().size}\n"
     (:remove(name), _, _) => "OK removed {name} samples={@pool().size}\n"
     (:review, _, :reviewed(plan)) => sheet_of(plan, "draft", :agreed)
-    (:review | :approve | :sheet, _, :approved(plan)) => sheet_of(plan, "final", :agreed)
+    (:review | :approve | :sheet(_), _, :approved(plan)) =>
+      sheet_of(plan, "final", cut_for(command))
     (:quit, _, _) => "OK bye\n"
     else => []
   }
+}
+
+spec fn cut_for(command: Command) -> Cut {
+  if command is :sheet(cut) { cut } else { :agreed }
 }
 
 spec fn agreement_to(settings: Settings) -> [u8] {

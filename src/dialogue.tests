@@ -228,9 +228,18 @@ test "work that's canceled is refused as busy, and changes nothing" {
   }
 }
 
+test "a canceled SHEET even is refused as busy too" {
+  var session = Scientist(2).session
+  for line in ["ADD a AAA 1", "REVIEW", "APPROVE"] { _ = session.say(line) }
+  before = session
+  expect tasks.cancel_when(() => session.say("SHEET even"), () => {})
+    == "ERR busy try again later\n"
+  expect session == before
+}
+
 test "any words after a command get a reply that ends properly" (words: List<Text>) {
   var session = Scientist(2).session
-  for verb in ["SETTINGS", "ADD", "REMOVE", "CHECK", "REVIEW"] {
+  for verb in ["SETTINGS", "ADD", "REMOVE", "CHECK", "REVIEW", "SHEET"] {
     expect ends_properly(session.say("{verb} {words.join(" ")}"))
   }
 }

@@ -1,4 +1,5 @@
 // Parses a line into a command. Every value's range is checked here, where it comes in.
+import ./cuts { Cut }
 import ./refusal { Refusal }
 import ./samples { Name, Sample }
 import ./sequencer { Proposal, Reads, TagProposal }
@@ -11,7 +12,7 @@ pub type Command =
   | check(name: Text?)
   | review
   | approve
-  | sheet
+  | sheet(Cut)
   | quit
 
 // Each command's first word, and what follows it.
@@ -22,7 +23,7 @@ table Verb | arguments: Str {
   check    | "[name]"
   review   | ""
   approve  | ""
-  sheet    | ""
+  sheet    | "[even]"
   quit     | ""
 }
 
@@ -45,7 +46,8 @@ pub fn parse(line: [u8]) -> Command {
     (:check, [name]) => :check(name)
     (:review, []) => :review
     (:approve, []) => :approve
-    (:sheet, []) => :sheet
+    (:sheet, []) => :sheet(:agreed)
+    (:sheet, [word]) if word.equals_no_case_ascii("even") => :sheet(:even)
     (:quit, []) => :quit
     else => fail Refusal.usage(verb.usage())
   }

@@ -44,6 +44,9 @@ test "each of two tags follows the rules for one" {
 
 expect parse("Remove LiVer") == :remove("LiVer")
 expect parse("Check LiVer") == :check("LiVer")
+expect parse("SHEET") == :sheet(:agreed)
+expect parse(each("SHEET even", "sheet EVEN", " Sheet\tEven ")) == :sheet(:even)
+expect parse("SHEET {each("odd", "agreed", "eve", "evens", "even 6", "even even")}") fails :usage(_)
 
 test "a command with a word too many is refused" {
   line =

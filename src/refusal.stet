@@ -1,4 +1,5 @@
 // The reasons that a command can be refused. A refused command changes nothing.
+import ./cuts { CutClash }
 import ./samples { max_name_size }
 import ./sequencer { Settings, max_reads, max_tag_length }
 
@@ -17,6 +18,7 @@ pub type Refusal =
   | unknown_sample
   | not_reviewed
   | not_approved
+  | cut_clash(CutClash)
   | busy
 
 // The reply's first word after ERR is for programs, and the rest explains it.
@@ -39,6 +41,8 @@ pub fn Refusal.reply(self) -> Text {
     :unknown_sample => "unknown-sample"
     :not_reviewed => "not-reviewed send REVIEW first"
     :not_approved => "not-approved send REVIEW and then APPROVE"
+    :cut_clash(clash) =>
+      "cut-clash {clash.first} and {clash.second} could be confused once lane {clash.lane} is cut"
     :busy => "busy try again later"
   }
 
