@@ -137,6 +137,15 @@ fn Scientist.ask_for_sheet(edit self) {
   if @is_approved { @expect_final(reply) } else { expect reply.starts_with("ERR not-approved ") }
 }
 
+fn Scientist.ask_for_even_sheet(edit self) {
+  reply = @say("SHEET even")
+  if @is_approved {
+    @judge.check_even_sheet(reply, @say("SHEET"))
+  } else {
+    expect reply.starts_with("ERR not-approved ")
+  }
+}
+
 fn Scientist.expect_final(self, sheet: Str) {
   @judge.check_sheet(sheet, "final")
   expect @draft == sheet.replace("final", "draft")
@@ -170,6 +179,7 @@ fn hold_dialogue(seed: u32, has_second_tags: Bool) -> Text {
       else => scientist.approve()
     }
 
+    scientist.ask_for_even_sheet()
     scientist.ask_for_sheet()
   }
 
@@ -198,6 +208,39 @@ test "the dialogues with second tags reach each kind of reply that's new with th
   for part in ["=tag2-unread ", "=tag2-missing ", "+2 read=", ",forward\n", ",reverse\n", ",,"] {
     expect heard.contains(part)
   }
+}
+
+// Few of the random dialogues' lanes are crowded enough for a cut to confuse two samples. Returns
+// the final sheet and the reply to SHEET even.
+fn cut_a_crowded_pool(seed: u32) -> (Text, Text) {
+  var rng = random.new(seed)
+  var scientist = Scientist(1 + rng.below(3), sequencer.Direction.all[rng.below(2)])
+  pair2: (Int, Int)? = if rng.below(3) > 0 { (3 + rng.below(2), rng.below(2)) } else { none }
+  scientist.negotiate(4, rng.below(2), pair2)
+  for name in names {
+    tag = draw_tag(edit rng)
+    tag2: Text = if rng.below(4) > 0 { draw_tag(edit rng) } else { "" }
+    scientist.add(Entry { name, tag, tag2, reads: 1 + rng.below(3) })
+  }
+
+  scientist.review()
+  scientist.approve()
+  reply = scientist.say("SHEET even")
+  sheet = scientist.say("SHEET")
+  scientist.expect_final(sheet)
+  scientist.judge.check_even_sheet(reply, sheet)
+  (sheet, reply)
+}
+
+test "SHEET even is refused just when some read would fit two of a lane's rows" (seed: u32) {
+  _ = cut_a_crowded_pool(seed)
+}
+
+test "the crowded pools reach a cut, and a refusal beyond the first lane" {
+  replies = List.filled_by(100, seed => cut_a_crowded_pool(u32(seed)))
+  expect replies.any(((sheet, reply)) => reply.contains(",Index2,") and reply != sheet)
+  expect replies.any(((_, reply)) => reply.ends_with(" once lane 1 is cut\n"))
+  expect replies.any(((_, reply)) => reply.ends_with(" once lane 2 is cut\n"))
 }
 
 test "CHECK lists 4,096 clashes at most, each once, and counts them all" {

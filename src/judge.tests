@@ -133,6 +133,50 @@ fn Judge.check_return(self, entry: Entry, reason: Str, clashes_with: Str, lanes:
   }
 }
 
+// Judges the reply to SHEET even, going only by the text of the sheet that was approved.
+pub fn Judge.check_even_sheet(self, reply: Str, approved: Str) {
+  (above, below) = approved.cut_text(",Reads\n")
+  (data_section, returned) = (below else panic("no [Data]")).cut_text("[Returned]\n")
+  rows = data_section.lines().map(line => line.split(',').list())
+  even_rows = rows.map(row => even_row(row, rows.filter(other => other[0] == row[0])))
+
+  var refusals = List<Text>()
+  for at, second in even_rows {
+    for first in even_rows[..at] {
+      if first[0] == second[0] and @could_confuse_rows(first, second) {
+        pair = "{first[1]} and {second[1]}"
+        refusals.push("ERR cut-clash {pair} could be confused once lane {first[0]} is cut\n")
+      }
+    }
+  }
+
+  if refusals.first() is some(refusal) {
+    expect reply == refusal
+  } else {
+    lines = even_rows.map(row => "{row.join(",")}\n").join("")
+    expect reply == "{above},Reads\n{lines}[Returned]\n{returned else panic("no [Returned]")}"
+  }
+}
+
+// A row's indexes come between its name and its reads.
+fn even_row(row: [Str], lane: [List<Str>]) -> List<Text> {
+  var cells = row.map(cell => "{cell}")
+  for column in 2..row.size - 1 {
+    for other in lane { cells[column].truncate(other[column].size) }
+  }
+
+  cells
+}
+
+// The sheet's Index2 has already been turned.
+fn Judge.could_confuse_rows(self, first: [Text], second: [Text]) -> Bool {
+  Judge { ..self, direction: "forward" }.could_confuse(entry_on(first), entry_on(second))
+}
+
+fn entry_on(row: [Text]) -> Entry {
+  Entry { name: row[1], tag: row[2], tag2: if row.size == 5 { row[3] } else { "" }, reads: 0 }
+}
+
 // Judges the reply to CHECK, for a pool that's too small for its list to be cut short.
 pub fn Judge.check_clashes(self, report: Str, only: Str?) {
   var pairs = List<(Entry, Entry)>()
