@@ -54,6 +54,40 @@ fn submit(port: net.Port, tag_count: Int) {
   sheet = ask(client, "APPROVE\n")
   check_end(sheet, "OK final {totals}")
   check_names(sheet)
+  if ask(client, "SHEET even\n") != sheet { panic("a sheet that was even already has changed") }
+}
+
+// The whole pool shares one lane. It takes seven letters to tell the long tags apart, and the one
+// short tag sets how many an even sheet keeps.
+fn submit_mixed_lengths(port: net.Port) {
+  client = net.connect("127.0.0.1", port)
+  _ = ask(client, "\n")
+  check_end(ask(client, "SETTINGS 32 0\n"), "OK agreed tag-length=32 mismatches=0")
+  padding = "G".repeat(25)
+  for number in 1..pool_size {
+    _ = ask(client, "ADD {number.zero_pad(64)} {spelling(number, 7)}{padding} 1000\n")
+  }
+
+  sheet = approve_with_short_tag(client, "CCCCCCC")
+  if ask(client, "SHEET even\n") != sheet.map(row => row.replace("{padding},", ",")) {
+    panic("the indexes weren't cut to seven letters")
+  }
+
+  _ = ask(client, "REMOVE short\n")
+  _ = approve_with_short_tag(client, "CCCCCC")
+  pair = "{1.zero_pad(64)} and {2.zero_pad(64)}"
+  check_end(
+    ask(client, "SHEET even\n"),
+    "ERR cut-clash {pair} could be confused once lane 1 is cut",
+  )
+}
+
+fn approve_with_short_tag(client: net.Conn, tag: Str) -> List<Text> {
+  _ = ask(client, "ADD short {tag} 1000\n")
+  _ = ask(client, "REVIEW\n")
+  sheet = ask(client, "APPROVE\n")
+  check_end(sheet, "OK final lanes=1 placed={pool_size} returned=0")
+  sheet
 }
 
 // Random tags and unequal reads that overfill the run, which keeps every part of the planner busy.
@@ -105,6 +139,7 @@ fn main() {
   _ = tasks.all(
     () => tasks.map([1, 32, 64, 512, 4096], tag_count => submit(port, tag_count)),
     () => submit_uneven(port),
+    () => submit_mixed_lengths(port),
   )
 
   if exec.stop(server, :term, 10s) is not :exited(0) { panic("the server didn't stop cleanly") }
