@@ -4,6 +4,7 @@ import ./lanes { Lane }
 import ./plans { Plan }
 import ./samples { Name, Sample }
 import ./sequencer { TagLength }
+import ./sheet_format { has_rows_apart, index2_in, index_in, keeps_rows_apart, rows_are_apart }
 
 // A sheet's indexes are cut to the agreed lengths, or further, so that each lane's are even.
 pub type Cut = agreed | even
@@ -12,13 +13,29 @@ pub type Cut = agreed | even
 pub data Lengths { index: TagLength, index2: Size }
 
 pub fn lengths_in(lane: Lane, cut: Cut) -> Lengths {
+  claim every member in lane.members {
+    member.tag.first_items(result.index) == index_in(lane, member, cut)
+      and member.tag2.first_items(result.index2) == index2_in(lane, member, cut)
+  }
+
   var lengths = Lengths {
     index: lane.settings.tag.length,
     index2: lane.settings.tag2?.length else 0,
   }
 
   if cut is :agreed { return lengths }
-  for member in lane.members {
+  spec agreed = lengths
+  for at, member in lane.members {
+    invariant lengths.index <= agreed.index and lengths.index2 <= agreed.index2
+    invariant every seen in lane.members[..at] {
+      lengths.index <= seen.tag.size and lengths.index2 <= seen.tag2.size
+    }
+
+    invariant lengths.index == agreed.index
+      or any seen in lane.members { lengths.index == seen.tag.size }
+    invariant lengths.index2 == agreed.index2
+      or any seen in lane.members { lengths.index2 == seen.tag2.size }
+
     lengths.index = min(lengths.index, member.tag.size)
     lengths.index2 = min(lengths.index2, member.tag2.size)
   }
@@ -33,7 +50,12 @@ pub data CutClash { lane: Int, first: Name, second: Name }
 // A plan keeps its samples apart at the agreed lengths, but an even cut may drop the letters that
 // do.
 pub fn find_clash(plan: Plan) -> CutClash? {
+  claim (result is none) == keeps_rows_apart(plan, :even)
+  claim if result is some(clash) { clash.is_true_of(plan) }
+
   for at, lane in plan.lanes {
+    invariant every earlier in plan.lanes[..at] { has_rows_apart(earlier, :even) }
+
     if find_clash_in(lane) is some((first, second)) {
       return CutClash {
         lane: at + 1,
@@ -48,6 +70,12 @@ pub fn find_clash(plan: Plan) -> CutClash? {
 
 // Returns two members' positions, the earlier one first.
 fn find_clash_in(lane: Lane) -> (Int, Int)? {
+  claim match result {
+    some((i, j)) => 0 <= i < j < lane.members.size
+      and not rows_are_apart(lane, lane.members[i], lane.members[j], :even)
+    none => has_rows_apart(lane, :even)
+  }
+
   lengths = lengths_in(lane, :even)
   shortened = lane.members.map(member => Sample {
     ..member,
@@ -56,4 +84,15 @@ fn find_clash_in(lane: Lane) -> (Int, Int)? {
   })
 
   clashes.find(shortened, lane.settings, only: none, max_listed: 1).listed.first()
+}
+
+pub spec fn CutClash.is_true_of(self, plan: Plan) -> Bool {
+  lane = plan.lanes.get(@lane - 1) else return false
+  any j in 0..lane.members.size {
+    any i in 0..j {
+      lane.members[i].name == @first
+        and lane.members[j].name == @second
+        and not rows_are_apart(lane, lane.members[i], lane.members[j], :even)
+    }
+  }
 }

@@ -6,7 +6,7 @@ import ./refusal { Refusal }
 import ./reports
 import ./samples { Sample }
 import ./sequencer { Proposal, Sequencer, Settings }
-import ./sheet_format { sheet_of }
+import ./sheet_format { keeps_rows_apart, sheet_of }
 import ./submissions { Stage, Submission, max_samples }
 
 // There's no submission until settings have been agreed.
@@ -89,7 +89,12 @@ pub fn Dialogue.answer(edit self, command: Command) -> Text {
       and result == sheet_of(plan, "final", cut_for(command))
       and @settings() == plan.settings
       and plan.accounts_for(@pool())
+      and (cut_for(command) is :agreed or keeps_rows_apart(plan, :even))
   }
+
+  // Asking for a sheet changes nothing, and a cut is only refused for a pair that it would confuse.
+  claim if command is :sheet(_) { identical(self, old self) }
+  claim if fails :cut_clash(clash) { @stage() is :approved(plan) and clash.is_true_of(plan) }
 
   was_approved = @is_approved()
   reply = @carry_out(command)
@@ -204,7 +209,7 @@ spec fn Dialogue.accepts(self, command: Command) -> Bool {
     :check(none) | :review => @submission is not none
     :approve => @stage() is not :submitting
     :sheet(:agreed) => @stage() is :approved(_)
-    :sheet(:even) => @stage() is :approved(plan) and cuts.find_clash(plan) is none
+    :sheet(:even) => @stage() is :approved(plan) and keeps_rows_apart(plan, :even)
     :quit => true
   }
 }

@@ -87,29 +87,99 @@ pub spec fn index2_in(lane: Lane, sample: Sample, cut: Cut) -> [Base] {
 
 // An even sheet has the first letters of an index, as many as the shortest in its column and lane.
 spec fn cut_among(index: [Base], sizes: [Int], cut: Cut) -> [Base] {
-  if cut is :even and sizes.min() is some(shortest) and 0 <= shortest < index.size {
-    index[..shortest]
-  } else {
-    index
+  match cut {
+    :agreed => index
+    :even => index[..min(index.size, max(least(sizes), 0))]
   }
+}
+
+spec fn least(sizes: [Int]) -> Int {
+  claim every size in sizes { result <= size }
+  claim sizes.size == 0 or sizes.has(result)
+
+  last = sizes.last() else return 0
+  if sizes.size == 1 { last } else { min(least(sizes[..sizes.size - 1]), last) }
+}
+
+// Each of a lane's even indexes is the start of the approved one, and they all have one length. One
+// in each column is whole, so no more is cut than has to be.
+pub proof fn even_indexes_are_cut_to_the_shortest(lane: Lane, sample: Sample) {
+  require lane.members.has(sample)
+
+  spec index = index_in(lane, sample, :even)
+  spec index2 = index2_in(lane, sample, :even)
+  claim index.is_prefix_of(index_in(lane, sample, :agreed))
+  claim index2.is_prefix_of(index2_in(lane, sample, :agreed))
+  claim every other in lane.members { index_in(lane, other, :even).size == index.size }
+  claim every other in lane.members { index2_in(lane, other, :even).size == index2.size }
+  claim any other in lane.members { index_in(lane, other, :agreed).size == index.size }
+  claim any other in lane.members { index2_in(lane, other, :agreed).size == index2.size }
 }
 
 // Reads are sorted by the sheet's Index and Index2 columns and not by the submitted tags, so no
 // read may fit two of a lane's rows either.
-pub proof fn no_read_fits_two_rows(plan: Plan, lane: Lane, i: Int, j: Int, letters: Read) {
+pub spec fn keeps_rows_apart(plan: Plan, cut: Cut) -> Bool {
+  every lane in plan.lanes { has_rows_apart(lane, cut) }
+}
+
+pub spec fn has_rows_apart(lane: Lane, cut: Cut) -> Bool {
+  every j in 0..lane.members.size {
+    every i in 0..j { rows_are_apart(lane, lane.members[i], lane.members[j], cut) }
+  }
+}
+
+pub spec fn rows_are_apart(lane: Lane, first: Sample, second: Sample, cut: Cut) -> Bool {
+  tags.are_apart(index_in(lane, first, cut), index_in(lane, second, cut), lane.settings.tag)
+    or (lane.settings.tag2 is some(settings2)
+      and tags.are_apart(index2_in(lane, first, cut), index2_in(lane, second, cut), settings2))
+}
+
+pub proof fn the_agreed_cut_keeps_rows_apart(plan: Plan) { claim keeps_rows_apart(plan, :agreed) }
+
+pub proof fn no_read_fits_two_rows(
+  plan: Plan,
+  cut: Cut,
+  lane: Lane,
+  i: Int,
+  j: Int,
+  letters: Read,
+) {
+  require cut is :agreed or keeps_rows_apart(plan, cut)
   require plan.lanes.has(lane) and 0 <= i < j < lane.members.size
 
   spec settings = plan.settings
   spec first = lane.members[i]
   spec second = lane.members[j]
-  claim not (letters.fits(index_of(first, settings), index2_of(first, settings), settings)
-    and letters.fits(index_of(second, settings), index2_of(second, settings), settings))
+  claim not (letters.fits(index_in(lane, first, cut), index2_in(lane, first, cut), settings)
+    and letters.fits(index_in(lane, second, cut), index2_in(lane, second, cut), settings))
 
-  if tags.are_apart(first.tag, second.tag, settings.tag) {
-    tags.no_read_is_ambiguous(index_of(first, settings), index_of(second, settings), settings.tag)
+  the_agreed_cut_keeps_rows_apart(plan)
+  prove rows_are_apart(lane, first, second, cut)
+  if tags.are_apart(index_in(lane, first, cut), index_in(lane, second, cut), settings.tag) {
+    tags.no_read_is_ambiguous(index_in(lane, first, cut), index_in(lane, second, cut), settings.tag)
   } else if settings.tag2 is some(settings2) {
-    tags.no_read_is_ambiguous(index2_of(first, settings), index2_of(second, settings), settings2)
+    tags.no_read_is_ambiguous(index2_in(lane, first, cut), index2_in(lane, second, cut), settings2)
   }
+}
+
+// So a cut is only refused if some read really would fit two of its rows.
+pub proof fn a_read_fits_rows_that_are_not_apart(lane: Lane, first: Sample, second: Sample) {
+  require lane.members.has(first) and not rows_are_apart(lane, first, second, :even)
+
+  spec first_row = Sample {
+    ..first,
+    tag: index_in(lane, first, :even),
+    tag2: index2_in(lane, first, :even),
+  }
+
+  spec second_row = Sample {
+    ..second,
+    tag: index_in(lane, second, :even),
+    tag2: index2_in(lane, second, :even),
+  }
+
+  claim samples.ambiguous_read(first_row, second_row, lane.settings)
+    .fits_both(first_row, second_row, lane.settings)
 }
 
 // A row for each of the first `count` samples that are returned.
