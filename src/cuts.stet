@@ -43,19 +43,15 @@ pub fn lengths_in(lane: Lane, cut: Cut) -> Lengths {
   lengths
 }
 
-// Two samples that could be confused on an even sheet. Lanes are numbered from 1, as they are
-// there.
+// Two samples that could be confused on an even sheet, and their lane's number on it.
 pub data CutClash { lane: Int, first: Name, second: Name }
 
-// A plan keeps its samples apart at the agreed lengths, but an even cut may drop the letters that
-// do.
+// An even cut may drop the very letters that set two samples apart at the agreed lengths.
 pub fn find_clash(plan: Plan) -> CutClash? {
   claim (result is none) == keeps_rows_apart(plan, :even)
   claim if result is some(clash) { clash.is_true_of(plan) }
 
   for at, lane in plan.lanes {
-    invariant every earlier in plan.lanes[..at] { has_rows_apart(earlier, :even) }
-
     if find_clash_in(lane) is some((first, second)) {
       return CutClash {
         lane: at + 1,

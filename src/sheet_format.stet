@@ -134,8 +134,6 @@ pub spec fn rows_are_apart(lane: Lane, first: Sample, second: Sample, cut: Cut) 
       and tags.are_apart(index2_in(lane, first, cut), index2_in(lane, second, cut), settings2))
 }
 
-pub proof fn the_agreed_cut_keeps_rows_apart(plan: Plan) { claim keeps_rows_apart(plan, :agreed) }
-
 pub proof fn no_read_fits_two_rows(
   plan: Plan,
   cut: Cut,
@@ -153,7 +151,6 @@ pub proof fn no_read_fits_two_rows(
   claim not (letters.fits(index_in(lane, first, cut), index2_in(lane, first, cut), settings)
     and letters.fits(index_in(lane, second, cut), index2_in(lane, second, cut), settings))
 
-  the_agreed_cut_keeps_rows_apart(plan)
   prove rows_are_apart(lane, first, second, cut)
   if tags.are_apart(index_in(lane, first, cut), index_in(lane, second, cut), settings.tag) {
     tags.no_read_is_ambiguous(index_in(lane, first, cut), index_in(lane, second, cut), settings.tag)
