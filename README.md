@@ -61,7 +61,7 @@ A command is one line of up to 1,024 bytes, and blank lines are ignored. A longe
 | `CHECK [name]` | Counts the pairs that could be confused, or just one sample's, and lists up to 4,096, each with its cause and a read that fits both. |
 | `REVIEW` | Divides the samples among the lanes, and shows the sheet, which is a draft until it's approved. |
 | `APPROVE` | Approves what was reviewed, and returns the final sheet. |
-| `SHEET` | Returns the final sheet again. |
+| `SHEET [even]` | Returns the final sheet again. With `even`, each lane's indexes are cut to one length. |
 | `QUIT` | Ends the dialogue. |
 
 Only names are case-sensitive. A tag is cut to the length that's read, and a shorter one is assumed to be followed by any letters at all.
@@ -116,18 +116,53 @@ Always submit the second tag as your kit prints it. A machine whose greeting end
 
 `CLASH` lines and `Index2` have the second tag as the machine reads it, and a missing one is at distance 0. While it isn't read, a `CLASH` line has just one distance and one part, and the sheet has neither `Index2` nor the three lines about it.
 
+## Indexes of one length
+Some software rejects a lane whose indexes differ in length. `SHEET even` gives the final sheet with every `Index` cut to the length of its lane's shortest, keeping the first letters. `Index2` is cut in the same way by itself, as the sheet shows it, so one empty `Index2` empties the lane's others. All else is as in `SHEET`, including the header's agreed lengths, and the approval stays as it is.
+
+    > SETTINGS 8 1
+    > ADD liver AAAAAAAA 100
+    > ADD lung CCCCCC 100
+    > REVIEW
+    > APPROVE
+    …
+    > SHEET even
+    [Header]
+    Status,final
+    TagLength,8
+    Mismatches,1
+    [Data]
+    Lane,Sample_ID,Index,Reads
+    1,liver,AAAAAA,100
+    1,lung,CCCCCC,100
+    [Returned]
+    Reason,Sample_ID,Clashes_With
+    OK final lanes=1 placed=2 returned=0
+
+The cut may drop the letters that set two samples apart. If some read would then fit both, the command is refused, and names one such pair:
+
+    > ADD brain AAAAACCC 100
+    > REVIEW
+    > APPROVE
+    …
+    > SHEET even
+    ERR cut-clash liver and brain could be confused once lane 1 is cut
+
+Plain `SHEET` still gives the approved sheet, but trimming it by hand would have the same fault. To get an even one, agree on lengths that are no longer than the pool's shortest tags (here `SETTINGS 6 1`), or on two numbers if some samples have no second tag. Then review and approve again, which may take more lanes or return more samples.
+
 ## What's proved
 Of the dialogue (`answer` in src/dialogue.stet):
-- A valid command is carried out, except that `CHECK` and `REVIEW` may be refused as `busy`. Any other is refused, and a refused command changes nothing.
+- A valid command is carried out, except that `CHECK`, `REVIEW` and `SHEET even` may be refused as `busy`. Any other is refused, and a refused command changes nothing.
 - After `OK agreed`, the settings that were asked for are in force until others are agreed. The pool is just the samples that were added and not removed, with each second tag turned if the machine is a reverse one.
 - A counteroffer is one that the machine accepts, and none is nearer, adding up the changes to each tag's two numbers (src/sequencer.stet).
 - Changing any of the four numbers, whether the second tag is read, or the samples, cancels a review or an approval, and nothing else does. The reply says when an approval was canceled, and only approving a new review gives another.
 - A final sheet is given only while approved. It shows the plan that was reviewed, which is for the current settings and samples.
+- `SHEET even` changes nothing. It's valid exactly when there's an approval and no read would fit two of a lane's cut rows, and a `cut-clash` refusal is for a pair that some read would fit (src/cuts.stet, src/sheet_format.stet).
 - In answer to a line, a connection sends only the dialogue's latest reply, a refusal or the greeting (src/talk.stet).
 
 Of a sheet:
 - Its text is exactly its plan's settings, rows, reasons and totals (src/sheet_format.stet).
-- No possible read fits two samples in one lane, by their tags or by the sheet's `Index` and `Index2`, in either direction, and no lane is over capacity (src/lanes.stet, src/sheet_format.stet).
+- No possible read fits two samples in one lane, by their tags or by the sheet's `Index` and `Index2`, in either direction, with or without `even`, and no lane is over capacity (src/lanes.stet, src/sheet_format.stet).
+- An even sheet differs from the approved one only in its indexes. Each is the start of the approved one, and as long as the shortest in its lane and column (src/sheet_format.stet).
 - Every sample is in exactly one lane or is returned. It's returned only if no lane of that plan could take it, and its reason is true (src/plans.stet).
 - If the whole pool can share one lane, it isn't split (src/submissions.stet).
 
@@ -139,16 +174,16 @@ Of `CHECK`:
 The proofs begin at a parsed command, and end where a reply is handed to the connection. They're about the replies that are given, and don't rule out a panic, or a limit on time or memory, ending a connection.
 
 ## What's only tested
-- Parsing, the options and the greeting, which code a refusal has, how a counteroffer is worded, and how letters, causes, directions and `draft` or `final` are spelled.
-- That `CHECK` and `REVIEW` are `busy` only when their work is canceled, as it is when a shutdown runs out of time. The proofs would let them always be.
+- Parsing, the options and the greeting, which code a refusal has, how a counteroffer or a `cut-clash` is worded, and how letters, causes, directions and `draft` or `final` are spelled.
+- That `CHECK`, `REVIEW` and `SHEET even` are `busy` only when their work is canceled, as it is when a shutdown runs out of time. The proofs would let them always be.
 - That each line is answered once, even if the client pauses or sends a whole pool before it reads, that connections don't affect each other, and when they're closed.
 - That a full server turns a newcomer away, and keeps the submissions that it has (test/full.stet).
-- That the claims mean what this page says. A judge that shares no code with the server checks the sheets and clashes of random dialogues against every possible read of up to four letters in each part, in both directions (src/judge.tests).
+- That the claims mean what this page says. A judge that shares no code with the server checks the sheets, even sheets and clashes of random dialogues against every possible read of up to four letters in each part, in both directions (src/judge.tests).
 - How good a plan is (src/planner.tests). With up to ten samples, it returns the fewest possible, and then uses the fewest lanes, which is tested on 1 to 10 lanes and on 64, and with two tags on six of those. With more, the search is bounded, so a cleverer division may exist, most of all when the run is nearly full or many tags clash (NOTES.md has figures). Other pools like them may do worse, but in the tested pools of 24 to 384 samples with unequal reads, on eight lanes:
   - plates that each fill 70% or 85% of a lane are placed in full, though their tags clash with other plates' (with two tags, only at 85%);
   - samples with no clashes use no more lanes than their reads need, and an overfull run of them returns at most one more than it has to.
 - That checking one sample doesn't go through every pair (src/clashes.tests).
-- The largest pools, several at once (test/run.stet), and the largest with two tags (test/two_tags.stet). slow/timed.sh, which is run by hand, checks that no reply to that one takes ten seconds. Measured by hand, reviewing 4,096 samples with one tag or two for 64 lanes took from 0.2 to 1.6 seconds, depending on the pool and the computer.
+- The largest pools, several at once (test/run.stet), and the largest with two tags (test/two_tags.stet). slow/timed.sh, which is run by hand, checks that no reply to that one takes ten seconds. Measured by hand, reviewing 4,096 samples with one tag or two for 64 lanes took from 0.2 to 1.6 seconds, depending on the pool and the computer, and `SHEET even` took about 0.1 seconds with all 4,096 in one lane.
 
 ## What's checked at run time
 The limits on names, tags and numbers are checked as a line is parsed. Any index or sum that the compiler couldn't prove safe is checked as it runs, and a failure ends only that connection.
