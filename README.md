@@ -151,12 +151,12 @@ Plain `SHEET` still gives the approved sheet, but trimming it by hand would have
 
 ## What's proved
 Of the dialogue (`answer` in src/dialogue.stet):
-- A valid command is carried out, except that `CHECK`, `REVIEW` and `SHEET even` may be refused as `busy`. Any other is refused, and a refused command changes nothing.
+- A command is carried out if the protocol allows it at that point, and is refused if not. The exception is that `CHECK`, `REVIEW` and `SHEET even` may be refused as `busy`. A refused command changes nothing.
 - After `OK agreed`, the settings that were asked for are in force until others are agreed. The pool is just the samples that were added and not removed, with each second tag turned if the machine is a reverse one.
-- A counteroffer is one that the machine accepts, and none is nearer, adding up the changes to each tag's two numbers (src/sequencer.stet).
-- Changing any of the four numbers, whether the second tag is read, or the samples, cancels a review or an approval, and nothing else does. The reply says when an approval was canceled, and only approving a new review gives another.
-- A final sheet is given only while approved. It shows the plan that was reviewed, which is for the current settings and samples.
-- `SHEET even` changes nothing. It's valid exactly when there's an approval and no read would fit two of a lane's cut rows, and a `cut-clash` refusal is for a pair that some read would fit (src/cuts.stet, src/sheet_format.stet).
+- The machine accepts its own counteroffer, and accepts no settings that are nearer to the ones asked for. Nearness is the change in a tag's length plus the change in its mismatches (src/sequencer.stet).
+- Any change to the settings or the samples cancels a review or an approval, and nothing else does. The reply says when an approval was canceled, and only approving a new review gives another.
+- A final sheet is given only while approved. It shows the plan (the division among lanes) that was reviewed, which is for the current settings and samples.
+- `SHEET even` changes nothing. It's allowed exactly when there's an approval, and no read would fit two samples of a lane once their indexes are cut. If it's refused as `cut-clash`, some read really would fit that pair (src/cuts.stet, src/sheet_format.stet).
 - In answer to a line, a connection sends only the dialogue's latest reply, a refusal or the greeting (src/talk.stet).
 
 Of a sheet:
@@ -165,6 +165,8 @@ Of a sheet:
 - An even sheet differs from the approved one only in its indexes. Each is the start of the approved one, and as long as the shortest in its lane and column (src/sheet_format.stet).
 - Every sample is in exactly one lane or is returned. It's returned only if no lane of that plan could take it, and its reason is true (src/plans.stet).
 - If the whole pool can share one lane, it isn't split (src/submissions.stet).
+
+Beyond that, it isn't proved that a plan returns few samples or uses few lanes. Another plan may have room for a sample that this one returns.
 
 Of `CHECK`:
 - Two samples count as a clash exactly when some read fits both, and reading the second tag as well never makes a new clash (src/samples.stet).
@@ -179,7 +181,7 @@ The proofs begin at a parsed command, and end where a reply is handed to the con
 - That each line is answered once, even if the client pauses or sends a whole pool before it reads, that connections don't affect each other, and when they're closed.
 - That a full server turns a newcomer away, and keeps the submissions that it has (test/full.stet).
 - That the claims mean what this page says. A judge that shares no code with the server checks the sheets, even sheets and clashes of random dialogues against every possible read of up to four letters in each part, in both directions (src/judge.tests).
-- How good a plan is (src/planner.tests). With up to ten samples, it returns the fewest possible, and then uses the fewest lanes, which is tested on 1 to 10 lanes and on 64, and with two tags on six of those. With more, the search is bounded, so a cleverer division may exist, most of all when the run is nearly full or many tags clash (NOTES.md has figures). Other pools like them may do worse, but in the tested pools of 24 to 384 samples with unequal reads, on eight lanes:
+- How good a plan is (src/planner.tests). With up to ten samples, it returns the fewest possible, and then uses the fewest lanes, which is tested on 1 to 10 lanes and on 64, and with two tags on six of those. With more, the search is bounded, so a cleverer division may exist, most of all when the run is nearly full or many tags clash (NOTES.md has figures). The loss can be large: a few samples that each clash with many others can be kept, and hundreds returned in their place (REVIEWS.md). In the tested pools, which have 24 to 384 samples with unequal reads, on eight lanes:
   - plates that each fill 70% or 85% of a lane are placed in full, though their tags clash with other plates' (with two tags, only at 85%);
   - samples with no clashes use no more lanes than their reads need, and an overfull run of them returns at most one more than it has to.
 - That checking one sample doesn't go through every pair (src/clashes.tests).
