@@ -29,3 +29,43 @@ README.md and NOTES.md do say that the search is bounded, and these sheets are s
 - Seven kinds of pool of 4,096 samples, on 1, 8 and 64 lanes. No reply took two seconds.
 - 60 such reviews at once, and 16 on a full server with 256 MB. Another client got prompt replies during the 60, and while one client flooded the server with commands.
 - A whole submission sent before any reading and then half closed, replies left unread for two minutes, and SIGTERM during a review.
+
+## 2027-01-08, a second review, of 8ea1d09
+The code is as it was for the review above, so I looked where that one didn't. Two new bugs, and one more input for its bug. I saw no unsafe sheet or panic. T(i) is as above.
+
+### Bug 1: after `QUIT`, a pause of six minutes loses the final sheet of a large pool
+**Input.** With no options, send all of this at once: `SETTINGS 8 0`, `ADD sample_<i> T(i) 1000` for i from 0 to 1,535, `REVIEW`, `APPROVE` and `QUIT`. Wait six minutes, and then read the replies.
+
+**Right answer.** All 1,540 replies, ending with `OK final lanes=1 placed=1536 returned=0` and `OK bye`. README.md lets a client send a whole pool before it reads, and cuts it off only if it stops reading for 30 minutes. Nothing is saved, so the sheet is the only record.
+
+**The program.** The final sheet stopped after the row `1,sample_1023,AAATTTTT,1000`, and the connection was reset. The other 512 rows and the last line never came. With 4,096 samples and a pause of seven minutes, neither sheet came.
+
+- Closing the sending side in place of `QUIT`, as a client that pipes in a file may, lost the same rows after seven minutes.
+- A blank line sent four seconds after `QUIT`, while the replies are unread, also resets the connection before they have all come, with no long pause.
+- With neither `QUIT` nor a close, all the replies came after a pause of 25 minutes.
+- The limits may vary by system. On Linux with default buffers, a pause of 330 seconds was safe and one of 360 wasn't, and pools of 384 and 768 samples weren't affected.
+
+### Bug 2: once the returned samples are removed, `REVIEW` returns samples that it had just placed
+**Input.** With no options, send `SETTINGS 8 2`, `ADD s<i> T(1009 × i mod 65536) 100000` for i from 0 to 191, and `REVIEW`, which gives `placed=163 returned=29`. `REMOVE` those 29, and send `REVIEW` again.
+
+**Right answer.** `placed=163 returned=0`. The pool is now just the samples of the last draft's lanes, under the same settings, and NOTES.md says that the server aims to return the fewest. Withdrawing what was returned is a natural way to get a clean sheet.
+
+**The program.** `placed=145 returned=18`, all as `tag-clash`. Removing those gives `placed=139 returned=6`. The whole pool asks for under 5% of one lane. Nor can the scientist approve the earlier draft, since `REMOVE` canceled it.
+
+It's common where many tags clash. The second `REVIEW` returned more samples for 90 of 100 pools of 192 random eight-letter tags under `SETTINGS 8 2` (up to 13). For 384 six-letter tags under `SETTINGS 6 1`, it did for 7 of the 47 pools that had any returned (up to 4). The search is said to be bounded, but I count this since the server had itself just shown a plan for all of them.
+
+### One more input for the first review's bug
+That loss also happens with one tag throughout, when plates of one kit overfill a run. With `--lanes 2` and `SETTINGS 8 0`, add three plates in turn, each with the tags from T(0) up: 96 samples of 1000000 reads, 48 of 8000000, and 96 of 10000000. The right answer is `placed=176 returned=64`, since the program places all of the first two plates with the third's T(48) to T(79), if it's given just those. It gave `placed=148 returned=92`. With four of each of those plates, in that order, on the default eight lanes, it returned 328 where 256 would do.
+
+### Known gaps that could hurt a user, for the owner to decide
+- **A plan may use a lane more than it needs.** Of 10 shuffled pools of four 12-sample plates of one kit, each filling 85% of a lane with reads that varied up to twentyfold, 2 took five lanes. With 96 samples to a plate at 97%, 7 of 10 did.
+- **One dropped letter can turn a tag into its neighbor's.** Under `SETTINGS 8 1`, `ACGTACGT` and `CGTACGTA` share a lane with no clash, though the first, less its first letter and followed by any other, is within one letter of the second. NOTES.md says that dropped letters aren't considered, and README.md doesn't.
+
+### What I tried, with no fault found
+- Real silences of 29 minutes, after the greeting, an approval, a blank line, a typo and an overlong line. Each dialogue went on, and one that was silent for just over 30 minutes was closed.
+- One CRLF dialogue with lines of 1,024, 1,025 and 5,000 bytes, split into packets in 200 ways. The replies were always the same.
+- Numbers such as `1,000`, `1e6` and `10M`, letters that only look like ASCII, and names that differ only in case. A byte order mark before `SETTINGS` is an unknown command, and so closes the connection.
+- Six kinds of pool of 4,096 with the longest names and two tags, and reads up to the limit, on 1 and 64 lanes. No reply took two seconds. Memory stayed near 16 MB through 25 rounds of review and 240,000 `ADD` and `REMOVE` commands on one connection.
+- 250 reviews of 4,096 samples at once, with 50 of the clients resetting their connections. The other 200 all got the same totals, and none was `busy`. A newcomer's one-sample `REVIEW` waited 29 seconds behind them.
+- 1,200 pools of one kit's plates that each fit a lane, with equal reads within a plate, on 2, 4 and 8 lanes. All were placed in full.
+- README.md's way round `cut-clash`, which worked for all of 345 refused pools, in both directions.
