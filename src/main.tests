@@ -141,12 +141,20 @@ test "a scientist may think for half an hour" with scenarios {
   })
 }
 
-test "a line that's left unfinished gets only a minute" with scenarios {
-  with_server(() => {
-    begin("ann")
-    expect write_bytes("ann", "ADD liver ACGT 1", 1s).bytes() == ""
+test "a scientist may stop partway through a line, for up to half an hour" with scenarios {
+  with_options("", () => {
+    _ = ask("ann", "SETTINGS 8 1\nADD a ACGTACGT 100")
+    expect write_bytes("ann", "ADD b CC", 1s).bytes() == ""
+    wait(5m)
+    expect ask("ann", "CCCCCC 100") == "OK added b samples=2\n"
+
+    expect write_bytes("ann", "ADD c GG", 1s).bytes() == ""
+    wait(29m)
+    expect receive("ann") == ""
     wait(61s)
-    expect receive("ann") == "ERR idle\n"
+    reply = write_bytes("ann", "", 1s)
+    expect reply.bytes() == "ERR idle\n"
+    expect reply.is_closed()
   })
 }
 
