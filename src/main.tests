@@ -158,6 +158,24 @@ test "a scientist may stop partway through a line, for up to half an hour" with 
   })
 }
 
+test "a pause of under half an hour, after any byte of a dialogue, changes no reply"
+    with scenarios {
+  typed = "SETTINGS 8 1\r\n\nADD a ACGT 1\n{"x".repeat(1030)}\nOOPS\nREVIEW\nAPPROVE\nQUIT\n"
+  pause = each(61s, 29m)
+  with_server(() => {
+    expected = write_bytes("prompt", typed, 1s).bytes()
+    expect expected.ends_with("OK final lanes=1 placed=1 returned=0\nOK bye\n")
+
+    var heard = List<u8>()
+    for at, byte in typed.bytes {
+      heard.append(write_bytes("slow", [byte], 1s).bytes())
+      if not 40 < at < 1040 { wait(pause) }  // The overlong line's middle is all alike.
+    }
+
+    expect heard == expected
+  })
+}
+
 test "a shutdown doesn't wait for an idle client" with scenarios {
   with_server(() => {
     begin("ann")
