@@ -75,7 +75,7 @@ The cause of a clash is the first of these that applies:
 
 A sample is returned as `too-large` if it needs more than a whole lane, and as `no-room` if no lane has enough left. `tag-clash` means that every lane with room has a sample that it could be confused with, and names one of them.
 
-The server closes a connection after an unknown or overlong line if no settings have been agreed yet. It also does so with `ERR idle` after 30 minutes of silence (or one minute within a line), `ERR server-full` and `ERR shutting-down`. A client that stops reading a long reply for 30 minutes is cut off with no message.
+The server closes a connection after an unknown or overlong line if no settings have been agreed yet. It also does so with `ERR idle` after 30 minutes of silence, even within a line, `ERR server-full` and `ERR shutting-down`. A client that stops reading a long reply for 30 minutes is cut off with no message.
 
 ## A second tag
 A pool may mix samples with one tag and two, under any settings. Four numbers in `SETTINGS` have the second tag read. Two mean that it isn't, whatever was agreed before, but it's kept.

@@ -12,14 +12,14 @@ const max_line_size = 1024
 // How much a client may send before it reads a reply. The largest pool's commands take 612 KiB.
 const max_read_ahead = 1 << 20
 
-// A person may be reading a sheet, even one that hasn't all arrived, and a submission ends with its
-// connection.
+// A person may be looking up a tag, or reading a sheet that hasn't all arrived, and a submission
+// ends with its connection.
 const max_pause = 30m
 
 pub const options: listener.Options = listener.Options {
   idle_timeout: max_pause,
   write_timeout: max_pause,
-  read_timeout: 60s,
+  read_timeout: max_pause,
   shutdown_timeout: 4s,
   files_per_connection: 0,
   memory_per_connection: 8 << 20,  // Reviewing the largest pool takes about this much.
