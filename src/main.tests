@@ -795,3 +795,30 @@ test "the largest submission can be sent whole before any reply is read" with sc
     expect replies.ends_with(" samples=4096\nOK bye\n")
   })
 }
+
+// ## Ending the dialogue
+
+// Submits and approves a pool that takes one lane.
+fn whole_submission(size: Size) -> Text {
+  additions = List.filled_by(size, at => "ADD sample_{at} {judge.spelling(at, 8)} 1000\n")
+  "SETTINGS 8 0\n{additions.join("")}REVIEW\nAPPROVE\n"
+}
+
+// Fails if the connection is reset.
+fn read_to_end(client: net.Conn) -> Text {
+  var replies = List<u8>()
+  while client.next() is some(piece) { replies.append(piece) }
+  replies.utf8_lossy()
+}
+
+test "a blank line after QUIT doesn't lose the replies that are unread" with scenarios {
+  size = each(10, 1536)
+  with_options("", () => {
+    client = net.connect("127.0.0.1", 8090)
+    client.add("{whole_submission(size)}QUIT\n")
+    wait(4s)
+    client.add("\n")
+    wait(2s)
+    expect read_to_end(client).ends_with("OK final lanes=1 placed={size} returned=0\nOK bye\n")
+  })
+}
