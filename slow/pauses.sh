@@ -1,5 +1,5 @@
 #!/bin/sh
-# Checks that replies outlast a real pause of seven minutes, however the dialogue ends. Linux gives
+# Checks that replies outlast two real pauses of 20 minutes, however the dialogue ends. Linux gives
 # up on a closed socket's data after about six. Run it from the project's top.
 set -e
 stet build

@@ -822,3 +822,30 @@ test "a blank line after QUIT doesn't lose the replies that are unread" with sce
     expect read_to_end(client).ends_with("OK final lanes=1 placed={size} returned=0\nOK bye\n")
   })
 }
+
+test "however a dialogue ends, a client that pauses hears just what a prompt one does"
+    with scenarios {
+  commands = each(
+    "EHLO there\n",
+    "x".repeat(2000),
+    "QUIT\n",
+    "{whole_submission(3)}QUIT\n",
+    "{whole_submission(1536)}QUIT\n",
+  )
+  afterwards = each("", "\n", "SHEET\nSHE", "x".repeat(100_000))
+  pause = each(3s, 14m)
+  closes_sending_side = each(false, true)
+  with_options("", () => {
+    prompt = net.connect("127.0.0.1", 8090)
+    prompt.add(commands)
+    expected = read_to_end(prompt)
+
+    slow = net.connect("127.0.0.1", 8090)
+    slow.add(commands)
+    wait(pause)
+    slow.add(afterwards)
+    if closes_sending_side { Net.shutdown(slow) }
+    wait(pause)
+    expect read_to_end(slow) == expected
+  })
+}

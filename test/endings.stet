@@ -1,38 +1,56 @@
-// Ends a dialogue with the built server while its replies are unread, and reads them after a pause.
+// Ends a dialogue with the built server while its replies are unread, and reads them with pauses.
 // The simulated network can't show this, since it never drops what a closed socket still holds.
-// PROGRAM is the server's path, and PORT is a free port. slow/pauses.sh makes the pause long.
+// PROGRAM is the server's path, and PORT is a free port. slow/pauses.sh makes the pauses long.
 import exec
 import net
 import settings
 import tasks
 
-// The replies to this many are more than the client's system takes before it reads.
 const pool_size = 1536
 
-type Ending = quit | blank_line_after_quit | half_close
+// Each sheet has 43 KB, and a client's system takes about 128 KB before the client reads.
+const sheets = 20
+
+type Ending = quit | lines_after_quit | half_close | quit_and_half_close | silence
 
 fn spelling(number: Int) -> Text {
   number.to_radix(4, 8).replace("0", "A").replace("1", "C").replace("2", "G").replace("3", "T")
 }
 
-fn check_ending(port: net.Port, ending: Ending, pause: Duration) {
-  additions = List.filled_by(pool_size, at => "ADD sample_{at} {spelling(at)} 1000\n")
-  client = net.connect("127.0.0.1", port)
-  client.add("SETTINGS 8 0\n{additions.join("")}REVIEW\nAPPROVE\n")
-  if ending is :half_close { Net.shutdown(client) } else { client.add("QUIT\n") }
-  _ = tasks.sleep(4s)
-  if ending is :blank_line_after_quit { client.add("\n") }
-  _ = tasks.sleep(pause)
-
+// Reads until it has that many bytes, or the server has closed the connection.
+fn read_up_to(client: net.Conn, size: Int) -> Text {
   var replies = ""
-  while tasks.limit_waits(60s, () => client.next()) is some(piece) {
+  while replies.size < size and tasks.limit_waits(60s, () => client.next()) is some(piece) {
     replies.add(piece.utf8_lossy())
   }
 
-  // There's also the greeting, and three commands besides the ADDs.
-  goodbye = if ending is :half_close { "" } else { "OK bye\n" }
+  replies
+}
+
+fn check_ending(port: net.Port, ending: Ending, pause: Duration) {
+  additions = List.filled_by(pool_size, at => "ADD sample_{at} {spelling(at)} 1000\n")
+  client = net.connect("127.0.0.1", port)
+  client.add("SETTINGS 8 0\n{additions.join("")}REVIEW\n{"APPROVE\n".repeat(sheets)}")
+  if ending is :quit | :lines_after_quit | :quit_and_half_close { client.add("QUIT\n") }
+  if ending is :half_close | :quit_and_half_close { Net.shutdown(client) }
+
+  var replies = ""
+  for size in [200_000, Int.max_value()] {
+    _ = tasks.sleep(pause)
+    if ending is :lines_after_quit { client.add("\nSHEET\n") }
+    _ = tasks.sleep(2s)
+    replies.add(read_up_to(client, size))
+  }
+
+  goodbye = match ending {
+    :quit | :lines_after_quit | :quit_and_half_close => "OK bye\n"
+    :half_close => ""
+    :silence => "ERR idle\n"
+  }
+
+  // There's also the greeting, and the replies to SETTINGS and REVIEW.
   count = replies.lines().count(line => line.starts_with("OK ") and line != "OK bye")
-  if count != pool_size + 4
+  if count != pool_size + sheets + 3
       or not replies.ends_with("OK final lanes=1 placed={pool_size} returned=0\n{goodbye}") {
     panic("replies were lost after {ending}")
   }
@@ -41,12 +59,14 @@ fn check_ending(port: net.Port, ending: Ending, pause: Duration) {
 fn main() {
   program = Env.get("PROGRAM") else panic("PROGRAM isn't set")
   port = settings.port("PORT") else panic("PORT isn't set")
-  pause = if Env.get("LONG_PAUSES") is none { 2s } else { 7m }
   command = exec.any_program(program, ["--listen", "127.0.0.1:{port}"])
   :started(server) = exec.start(command, exec.Start { output: :pipe, error: :inherit })
     else panic("the server didn't start")
   if Exec.stream(server, :output)?.next() is none { panic("the server didn't start") }
 
-  _ = tasks.map(Ending.all, ending => check_ending(port, ending, pause))
+  // Silence only ends a dialogue after half an hour.
+  is_long = Env.get("LONG_PAUSES") is not none
+  endings = Ending.all.filter(ending => is_long or ending is not :silence)
+  _ = tasks.map(endings, ending => check_ending(port, ending, if is_long { 20m } else { 4s }))
   if exec.stop(server, :term, 10s) is not :exited(0) { panic("the server didn't stop cleanly") }
 }
