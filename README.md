@@ -75,7 +75,9 @@ The cause of a clash is the first of these that applies:
 
 A sample is returned as `too-large` if it needs more than a whole lane, and as `no-room` if no lane has enough left. `tag-clash` means that every lane with room has a sample that it could be confused with, and names one of them.
 
-The server closes a connection after an unknown or overlong line if no settings have been agreed yet. It also does so with `ERR idle` after 30 minutes of silence, even within a line, `ERR server-full` and `ERR shutting-down`. A client that stops reading a long reply for 30 minutes is cut off with no message.
+The server closes a connection after an unknown or overlong line if no settings have been agreed yet. It also does so with `ERR idle` after 30 minutes of silence, even within a line, `ERR server-full` and `ERR shutting-down`. A client that stops reading a long reply for 30 minutes is cut off with no message. The server only sees reading as the client's system reports it, in steps of up to a few hundred KB.
+
+Replies wait for their reader in the same way once the dialogue has ended, whether by `QUIT`, by closing the sending side or by `ERR idle`, unless the server shuts down. Whatever is sent after the end is ignored. The connection closes after the last reply, and its place is free once the client has every reply or has gone.
 
 ## A second tag
 A pool may mix samples with one tag and two, under any settings. Four numbers in `SETTINGS` have the second tag read. Two mean that it isn't, whatever was agreed before, but it's kept.

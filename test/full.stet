@@ -35,6 +35,34 @@ fn begin(port: net.Port) -> net.Conn {
   client
 }
 
+// Ends the dialogue with more replies unread than the client's system takes.
+fn end_without_reading(port: net.Port, sends_quit: Bool) -> net.Conn {
+  client = begin(port)
+  client.add("SHEET\n".repeat(10_000))
+  if sends_quit { client.add("QUIT\n") } else { Net.shutdown(client) }
+  client
+}
+
+// Replies that wait for their reader keep its place, until it has read them or gone.
+fn check_places_after_ending(port: net.Port) -> List<net.Conn> {
+  var clients = List<net.Conn>()
+  for at in 0..places {
+    clients.push(end_without_reading(port, sends_quit: at % 2 == 0))
+  }
+
+  _ = tasks.sleep(5s)
+  check_reply(net.connect("127.0.0.1", port), "ERR server-full")
+
+  clients.truncate(places - 2)
+  for reader in clients[..2] {
+    while tasks.limit_waits(5s, () => reader.next()) is not none {}
+  }
+
+  _ = tasks.sleep(1s)
+  for _ in 0..4 { clients.push(begin(port)) }
+  clients
+}
+
 fn main() {
   program = Env.get("PROGRAM") else panic("PROGRAM isn't set")
   port = settings.port("PORT") else panic("PORT isn't set")
@@ -64,5 +92,9 @@ fn main() {
   }
 
   _ = begin(port)
+
+  // A shutdown doesn't wait for the clients that still haven't read.
+  _ = tasks.sleep(1s)
+  _clients = check_places_after_ending(port)
   if exec.stop(server, :term, 10s) is not :exited(0) { panic("the server didn't stop cleanly") }
 }
