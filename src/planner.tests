@@ -231,3 +231,35 @@ test "an overfull run returns at most one sample more than its reads force it to
   plan = divide(pool, exact_tags, machine_with(8, lane_capacity))
   expect plan.returned.size <= pool.size - kept.size + 1
 }
+
+// ## No plan gets worse
+
+// Random tags and reads, from a few clashes and lanes to spare, to many and an overfull run.
+fn random_pool(number: Size) -> (List<Sample>, Settings, Sequencer) {
+  var rng = random.new(number)
+  pool = List.filled_by([12, 20, 40, 100][number % 4], i => Sample {
+    name: "s{i}",
+    tag: List.filled_by(4 + rng.below(3), _ => tags.Base.all[rng.below(4)]),
+    reads: 1 + rng.below([30, 200, 700][number % 3]),
+  })
+
+  (pool, one_tag(6, number / 12 % 2), machine_with([2, 8, 64][number / 24], 1000))
+}
+
+// The samples that were returned and the lanes that were used, when these were first planned.
+const recorded_costs = """
+  0/1 0/2 26/2 0/2 0/2 10/2 0/1 57/2 4/2 0/2 12/2 82/2
+  1/2 4/2 28/2 67/2 1/2 11/2 13/2 71/2 6/2 6/2 19/2 80/2
+  0/1 0/2 10/8 0/3 0/2 0/8 0/2 10/8 0/3 0/1 0/5 55/8
+  0/2 0/5 12/8 8/8 0/3 0/8 0/5 17/8 0/6 0/4 0/6 53/8
+  0/2 0/3 0/17 0/4 0/2 0/8 0/2 0/10 0/6 0/1 0/5 0/32
+  0/3 0/4 0/15 0/9 0/3 0/7 0/6 0/12 0/7 0/4 0/6 0/35
+  """
+
+test "no pool gets a worse plan than it's recorded to have had" {
+  number = each(0..72)
+  (pool, settings, machine) = random_pool(number)
+  plan = divide(pool, settings, machine)
+  recorded = recorded_costs.words().list()[number].split('/').filter_map(part => part.to_int())
+  expect (plan.returned.size, plan.lanes_used()) <= (recorded[0], recorded[1])
+}
