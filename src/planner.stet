@@ -1,5 +1,6 @@
 // Chooses a plan for a pool. Every candidate is just an order of the samples, and `first_fit` turns
 // any order into a safe plan.
+import ./clash_graph
 import ./plans { Plan, first_fit }
 import ./samples { Sample }
 import ./search { Cost, Division }
@@ -18,7 +19,8 @@ pub fn divide(pool: [Sample], settings: Settings, machine: Sequencer) -> Plan {
   // all.
   keep_better(edit best, first_fit(pool.sorted_by(sample => -sample.reads), settings, machine))
   keep_better(edit best, first_fit(pool.sorted_by(sample => sample.reads), settings, machine))
-  if search.improve(pool, settings, machine, cost_of(best)) is some(division) {
+  clashes = clash_graph.of(pool, settings)
+  if search.improve(pool, clashes, machine, cost_of(best)) is some(division) {
     keep_better(edit best, first_fit(in_lane_order(pool, division, machine), settings, machine))
   }
 

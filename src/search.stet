@@ -1,7 +1,8 @@
 // A branch-and-bound search for a good division of a pool. It only proposes one, so a mistake here
 // could make a plan wasteful, but not unsafe.
+import bitset { BitSet }
 import ./samples { Sample }
-import ./sequencer { Sequencer, Settings }
+import ./sequencer { Sequencer }
 
 // The effort to spend beyond one pass through the pool, counted in samples looked at. It's enough
 // to try every division of ten samples. Unlike a time limit, it gives a pool the same plan every
@@ -18,7 +19,7 @@ pub type Division = List<Size?>
 
 type Search {
   pool: [Sample],
-  settings: Settings,
+  clashes: [BitSet],
   machine: Sequencer,
   clash_counts: List<Size>,  // for each sample, how many in the pool it clashes with
   waiting: List<Size>,       // the samples that aren't decided yet
@@ -33,15 +34,15 @@ type Search {
 // Returns the best division that it finds, if that costs less than `cost_to_beat`.
 pub fn improve(
   pool: [Sample],
-  settings: Settings,
+  clashes: [BitSet],
   machine: Sequencer,
   cost_to_beat: Cost,
 ) -> Division? {
   var search = Search {
     pool,
-    settings,
+    clashes,
     machine,
-    clash_counts: pool.map(sample => pool.count(other => samples.clash(sample, other, settings))),
+    clash_counts: clashes.map(others => others.count()),
     waiting: List.filled_by(pool.size, at => at),
     division: List.filled(pool.size, none),
     loads: List.filled(machine.lanes, 0),
@@ -100,6 +101,6 @@ fn Search.ease_of_placing(self, at: Size, lanes_used: Size) -> (Int, Int, Int, I
 fn Search.count_member(edit self, at: Size, lane: Size, change: Int) {
   @loads[lane] += change * @pool[at].reads
   for other in @waiting {
-    if samples.clash(@pool[at], @pool[other], @settings) { @blockers[other][lane] += change }
+    if @clashes[at].has(other) { @blockers[other][lane] += change }
   }
 }
