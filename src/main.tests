@@ -830,7 +830,7 @@ test "however a dialogue ends, a client that pauses hears just what a prompt one
     "x".repeat(2000),
     "QUIT\n",
     "{whole_submission(3)}QUIT\n",
-    "{whole_submission(1536)}QUIT\n",
+    "{whole_submission(100)}{"SHEET\n".repeat(50)}QUIT\n",  // The network can't hold the replies.
   )
   afterwards = each("", "\n", "SHEET\nSHE", "x".repeat(100_000))
   pause = each(3s, 14m)
