@@ -593,6 +593,69 @@ test "a plate of 24 by 16 tags takes one lane, if both are read" with scenarios 
   })
 }
 
+// ## How good a plan is
+
+fn nth_tag(number: Int) -> Text { judge.spelling(number, 8) }
+
+// A plate has what follows the name in each of its samples' ADD lines.
+fn one_tag_plate(size: Size, reads: Int) -> List<Text> {
+  List.filled_by(size, at => "{nth_tag(at)} {reads}")
+}
+
+fn two_tag_plate(rows: Size, columns: Size) -> List<Text> {
+  List.filled_by(rows * columns, at => "{nth_tag(at / columns)}+{nth_tag(at % columns)} 1000000")
+}
+
+// Submits the plates on a new connection, as the samples s0, s1 and so on, and returns the draft.
+fn review_plates(connection: Str, numbers: Str, plates: [List<Text>]) -> Text {
+  var lines = "SETTINGS {numbers}\n"
+  for at, sample in plates.flat_map(plate => plate) { lines.add("ADD s{at} {sample}\n") }
+  _ = ask(connection, lines)
+  ask(connection, "REVIEW")
+}
+
+fn expect_totals_in_both_orders(options: Str, numbers: Str, plates: [List<Text>], totals: Str) {
+  with_options(options, () => {
+    expect review_plates("ann", numbers, plates).ends_with("OK draft {totals}\n")
+    expect review_plates("bob", numbers, plates.reversed()).ends_with("OK draft {totals}\n")
+  })
+}
+
+test "a one-tag sample is returned in place of the 1,536 that it clashes with" with scenarios {
+  single: List<Text> = ["ACGTACGT 100000"]
+  plate = List.filled_by(1536, at => "ACGTACGT+{nth_tag(at)} 100000")
+  (plates, name) = each(([single, plate], "s0"), ([plate, single], "s1536"))
+  with_options("--lanes 1", () => {
+    draft = review_plates("ann", "8 0 8 0", plates)
+    expect draft.ends_with("OK draft lanes=1 placed=1536 returned=1\n")
+    expect draft.contains("\ntag-clash,{name},")
+  })
+}
+
+test "one-tag samples give way to a plate with two, on one lane" with scenarios {
+  plates = [one_tag_plate(24, 1_000_000), two_tag_plate(24, 16)]
+  expect_totals_in_both_orders("--lanes 1", "8 0 8 0", plates, "lanes=1 placed=384 returned=24")
+}
+
+test "one of eight one-tag sets gives its lane to a plate with two tags" with scenarios {
+  plates = List.filled(8, one_tag_plate(12, 1_000_000)) + [two_tag_plate(12, 8)]
+  expect_totals_in_both_orders("", "8 0 8 0", plates, "lanes=8 placed=180 returned=12")
+}
+
+test "plates of one kit that overfill a run lose only what they must" with scenarios {
+  (copies, options, totals) = each(
+    (1, "--lanes 2", "lanes=2 placed=176 returned=64"),
+    (4, "", "lanes=8 placed=704 returned=256"),
+  )
+  kinds = [
+    one_tag_plate(96, 1_000_000),
+    one_tag_plate(48, 8_000_000),
+    one_tag_plate(96, 10_000_000),
+  ]
+  plates = kinds.flat_map(plate => List.filled(copies, plate))
+  expect_totals_in_both_orders(options, "8 0", plates, totals)
+}
+
 // ## Even sheets
 
 // Submits a pool on a new connection, and returns its final sheet.
