@@ -232,6 +232,80 @@ test "an overfull run returns at most one sample more than its reads force it to
   expect plan.returned.size <= pool.size - kept.size + 1
 }
 
+// ## Pools that can't all be placed, and whose best plan is known
+
+fn well(plate_number: Size, row: Size, column: Size?, reads: Int) -> Sample {
+  Sample {
+    name: "p{plate_number}-{row}-{column else 0}",
+    tag: tags.parse(judge.spelling(row, 5)) else panic("not a tag"),
+    tag2: if column is some(at) {
+      tags.parse(judge.spelling(at, 5)) else panic("not a tag")
+    } else {
+      []
+    },
+    reads,
+  }
+}
+
+// The pool as it is, backwards and shuffled.
+fn expect_placed_in_any_order(pool: [Sample], settings: Settings, lanes: Size, placed: Int) {
+  var shuffled = copy pool, rng = random.new(0)
+  rng.shuffle(edit shuffled)
+  for order in [copy pool, pool.reversed(), shuffled] {
+    plan = divide(order, settings, machine_with(lanes, lane_capacity))
+    expect pool.size - plan.returned.size == placed
+  }
+}
+
+test "plates of one kit that overfill a run lose no more than their tags and reads force" {
+  lanes = each(1, 2, 4, 8)
+  has_equal_reads = each(true, false)
+  var rng = random.new(10 * lanes + each(0..3)), pool = List<Sample>()
+  for number in 0..lanes + 1 + rng.below(lanes + 1) {
+    usual = (1 + rng.below(15)) * 1_000_000
+    for row in 0..[24, 48, 96][rng.below(3)] {
+      reads = if has_equal_reads { usual } else { rng.between(usual / 2, usual * 2) }
+      pool.push(well(number, row, none, reads))
+    }
+  }
+
+  // No plan beats the smallest samples that the run has room for, with one of a tag for each lane.
+  var kept = List<Sample>(), room = lanes * lane_capacity
+  for sample in pool.sorted_by(sample => sample.reads) {
+    if sample.reads <= room and kept.count(other => other.tag == sample.tag) < lanes {
+      kept.push(sample)
+      room -= sample.reads
+    }
+  }
+
+  expect_placed_in_any_order(pool, exact_tags, lanes, kept.size)
+}
+
+test "for each first tag, the lanes go to the plates that have the most samples with it" {
+  lanes = each(1, 2, 4, 8)
+  var rng = random.new(10 * lanes + each(0..4)), pool = List<Sample>()
+
+  // A plate with one column has no second tags. Any two plates clash in each row that they share.
+  var shapes = List.filled_by(lanes + rng.below(3), _ => (4 + rng.below(21), 1))
+  for _ in 0..1 + rng.below(3) { shapes.push((4 + rng.below(21), 2 + rng.below(11))) }
+  for number, (rows, columns) in shapes {
+    reads = 1 + rng.below(200_000)
+    for row in 0..rows {
+      for column in 0..columns {
+        pool.push(well(number, row, if columns > 1 { column } else { none }, reads))
+      }
+    }
+  }
+
+  var most = 0
+  for row in 0..24 {
+    widths = shapes.filter(((rows, _)) => row < rows).map(((_, columns)) => columns)
+    most += widths.sorted().last_items(lanes).sum()
+  }
+
+  expect_placed_in_any_order(pool, two_tags(5, 0, 5, 0), lanes, most)
+}
+
 // ## No plan gets worse
 
 // Random tags and reads, from a few clashes and lanes to spare, to many and an overfull run.
