@@ -1,6 +1,7 @@
 // Chooses a plan for a pool. Every candidate is just an order of the samples, and `first_fit` turns
 // any order into a safe plan.
 import ./clash_graph
+import ./packing
 import ./plans { Plan, first_fit }
 import ./samples { Sample }
 import ./search { Cost, Division }
@@ -29,6 +30,12 @@ pub fn divide(pool: [Sample], settings: Settings, machine: Sequencer) -> Plan {
   for count in [most, most - 1] {
     if count <= pool.size - best.returned.size { break }
     division = spread.evenly(pool, count, settings, machine)
+    keep_better(edit best, first_fit(in_lane_order(pool, division, machine), settings, machine))
+  }
+
+  // In a larger pool, the search only has the effort to reconsider its last few choices.
+  if pool.size <= search.max_exhaustive_size { return best }
+  if packing.return_fewer(pool, clashes, machine, cost_of(best)) is some(division) {
     keep_better(edit best, first_fit(in_lane_order(pool, division, machine), settings, machine))
   }
 

@@ -4,10 +4,12 @@ import bitset { BitSet }
 import ./samples { Sample }
 import ./sequencer { Sequencer }
 
-// The effort to spend beyond one pass through the pool, counted in samples looked at. It's enough
-// to try every division of ten samples. Unlike a time limit, it gives a pool the same plan every
-// time.
+// The effort to spend beyond one pass through the pool, counted in samples looked at. Unlike a time
+// limit, it gives a pool the same plan every time.
 const backtracking_effort = 1_000_000
+
+// That's enough to try every division of this many samples.
+pub const max_exhaustive_size = 10
 
 // Returning fewer samples matters more than using fewer lanes.
 pub data Cost { returned: Size, lanes: Size }

@@ -1,0 +1,63 @@
+// A division that's being worked on, in which a lane may be over capacity for a while. A sample is
+// known by its position in the pool.
+import bitset { BitSet }
+import ./samples { Sample }
+import ./search { Division }
+import ./sequencer { Sequencer }
+
+pub type Arrangement {
+  pub readonly pool: [Sample],
+  pub readonly clashes: [BitSet],
+  pub readonly machine: Sequencer,
+  pub readonly division: Division,
+  pub readonly placed: Int = 0,
+
+  // For each lane: its samples, the reads that it has left, and how many of its members each sample
+  // of the pool clashes with.
+  pub readonly members: List<BitSet>,
+  pub readonly room: List<Int>,
+  pub readonly blockers: List<List<i16>>,
+
+  // The work done so far, roughly in samples looked at. Unlike a time limit, a limit on this gives
+  // a pool the same plan every time.
+  pub effort: Int = 0,
+}
+
+// Every sample begins as returned.
+pub fn Arrangement.new(pool: [Sample], clashes: [BitSet], machine: Sequencer) -> Arrangement {
+  Arrangement {
+    pool,
+    clashes,
+    machine,
+    division: List.filled(pool.size, none),
+    members: List.filled(machine.lanes, BitSet()),
+    room: List.filled(machine.lanes, Int(machine.lane_capacity)),
+    blockers: List.filled(machine.lanes, List.filled(pool.size, i16(0))),
+  }
+}
+
+// Puts a sample in a lane, or with none, returns it.
+pub fn Arrangement.move(edit self, at: Size, to: Size?) {
+  if @division[at] is some(lane) {
+    @members[lane].remove(at)
+    @count_member(at, lane, -1)
+  }
+
+  @division[at] = to
+  if to is some(lane) {
+    @members[lane].add(at)
+    @count_member(at, lane, 1)
+  }
+}
+
+// Updates a lane's counts as a sample joins it, with a `change` of 1, or leaves it, with -1.
+fn Arrangement.count_member(edit self, at: Size, lane: Size, change: i16) {
+  @placed += change
+  @room[lane] -= change * @pool[at].reads
+  edit counts = @blockers[lane]
+  for other in @clashes[at].iter() { counts[other] += change }
+  @effort += @clashes[at].count() + @effort_per_set()
+}
+
+// What it takes to go through a set of samples, apart from its members.
+pub fn Arrangement.effort_per_set(self) -> Int { 16 + @pool.size / 64 }

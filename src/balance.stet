@@ -1,0 +1,100 @@
+// Brings lanes within capacity, by exchanging samples between two of them at a time.
+import random
+import ./arrangements { Arrangement }
+
+const tries_per_chain = 8
+
+// Samples of two lanes that are linked by clashes, and so can only change lanes all together.
+// `shift` is how many reads that would take from the first lane to the second.
+type Chain { members: List<Size>, shift: Int, is_exchanged: Bool = false }
+
+// Whenever an eighth of the effort goes by with no gain, and once it's all spent, an overfull lane
+// returns its largest sample instead.
+pub fn relieve(edit run: Arrangement, effort: Int, edit rng: random.Rng) {
+  lanes = List.filled_by(run.machine.lanes, lane => lane)
+  end = run.effort + effort
+  var last_gain = run.effort
+  while rng.choice(lanes.filter(lane => run.room[lane] < 0)) is some(overfull) {
+    run.effort += lanes.size
+    if lanes.size == 1 or run.effort >= min(end, last_gain + effort / 8) {
+      largest = run.members[overfull].list().max_by(at => (run.pool[at].reads, at))
+      run.move(largest else panic("an overfull lane has a member"), none)
+      last_gain = run.effort
+      continue
+    }
+
+    // A lane with room is likelier to help, but any other may pass the excess on.
+    others = rng.sample(lanes.filter(lane => lane != overfull), min(2, lanes.size - 1))
+    other = others.max_by(lane => run.room[lane]) else panic("there's another lane")
+    if even_out(edit run, overfull, other, edit rng) { last_gain = run.effort }
+  }
+}
+
+// Returns whether the two lanes are now less over capacity. They're never left more so.
+fn even_out(edit run: Arrangement, first: Size, second: Size, edit rng: random.Rng) -> Bool {
+  var chains = chains_of(run, first, second)
+  shift = choose_exchanges(edit chains, run.room[second] - run.room[first], edit rng)
+  run.effort += chains.sum(chain => chain.members.size * run.effort_per_set() + 6 * tries_per_chain)
+
+  before = excess(run.room[first], run.room[second])
+  after = excess(run.room[first] + shift, run.room[second] - shift)
+  if after > before { return false }
+  for chain in chains {
+    if not chain.is_exchanged { continue }
+    for at in chain.members {
+      run.move(at, if run.division[at] == first { second } else { first })
+    }
+  }
+
+  after < before
+}
+
+fn excess(first_room: Int, second_room: Int) -> Int { max(-first_room, 0) + max(-second_room, 0) }
+
+fn chains_of(run: Arrangement, first: Size, second: Size) -> List<Chain> {
+  var unchained = copy run.members[first], chains = List<Chain>()
+  unchained.add_all(run.members[second])
+  while unchained.first_from(0) is some(start) {
+    unchained.remove(start)
+    var chain = Chain { members: [start], shift: 0 }, done = 0
+    while done < chain.members.size {
+      at = chain.members[done]
+      done += 1
+      chain.shift += run.pool[at].reads * if run.division[at] == first { 1 } else { -1 }
+      if not run.clashes[at].has_any(unchained) { continue }
+      var linked = copy run.clashes[at]
+      linked.retain_all(unchained)
+      unchained.remove_all(linked)
+      chain.members.extend(linked.list())
+    }
+
+    chains.push(chain)
+  }
+
+  chains
+}
+
+// Marks chains whose shifts add up to about half of `gap`, and returns their sum. It tries one or
+// two at a time, and keeps the first try even if it's worse, to get out of a dead end.
+fn choose_exchanges(edit chains: [Chain], gap: Int, edit rng: random.Rng) -> Int {
+  var shift = 0
+  for attempt in 0..tries_per_chain * chains.size {
+    pair = [rng.below(chains.size), rng.below(chains.size)]
+    picks = pair[..1 + rng.below(2)]
+    var tried = shift
+    for pick in picks { tried += chains[pick].toggle() }
+    if attempt == 0 or (gap - 2 * tried).abs() < (gap - 2 * shift).abs() {
+      shift = tried
+    } else {
+      for pick in picks { _ = chains[pick].toggle() }
+    }
+  }
+
+  shift
+}
+
+// Returns the change in the reads that are shifted.
+fn Chain.toggle(edit self) -> Int {
+  @is_exchanged = not @is_exchanged
+  if @is_exchanged { @shift } else { -@shift }
+}

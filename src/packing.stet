@@ -1,0 +1,72 @@
+// Proposes a division by choosing samples for the run as a whole, and only then fitting them to its
+// lanes. As with `search`, a mistake here could make a plan wasteful, but not unsafe.
+import bitset { BitSet }
+import random
+import ./arrangements { Arrangement }
+import ./balance
+import ./samples { Sample }
+import ./search { Cost, Division }
+import ./sequencer { Sequencer }
+import ./spread
+
+// Looks for a division that returns fewer samples than a plan with this cost.
+pub fn return_fewer(
+  pool: [Sample],
+  clashes: [BitSet],
+  machine: Sequencer,
+  cost: Cost,
+) -> Division? {
+  placed = pool.size - cost.returned
+  if placed == spread.most_that_fit(pool, machine) { return none }
+  run = pack(pool, clashes, machine)
+  if run.placed > placed { run.division } else { none }
+}
+
+// The samples that an empty lane could take.
+fn placeable(pool: [Sample], machine: Sequencer) -> List<Size> {
+  List.filled_by(pool.size, at => Size(at)).filter(at => pool[at].reads <= machine.lane_capacity)
+}
+
+// Places as many samples as it can.
+fn pack(pool: [Sample], clashes: [BitSet], machine: Sequencer) -> Arrangement {
+  effort = 1_000_000 + 2000 * pool.size  // for each stage
+  most = spread.most_that_fit(pool, machine)
+  counts = clashes.map(others => others.count())
+
+  // Samples with the same first tag are returned together, which may free their lane for another.
+  smallest_first =
+    placeable(pool, machine).sorted_by(at => (pool[at].reads, pool[at].tag.map(base => Int(base))))
+
+  // Small samples leave the most room, and those with few clashes shut the fewest others out. When
+  // all could be placed, it's easier to begin with those that have many.
+  fewest_clashes_first = smallest_first.sorted_by(at => counts[at])
+  most_clashes_first = smallest_first.sorted_by(at => -counts[at])
+
+  var rng = random.new(0), best = Arrangement(pool, clashes, machine)
+  for order in [smallest_first[..], fewest_clashes_first[..], most_clashes_first[..]] {
+    var run = Arrangement(pool, clashes, machine)
+    choose(edit run, order, smallest_first)
+    if run.placed <= best.placed { continue }
+    balance.relieve(edit run, effort, edit rng)
+    if run.placed > best.placed { best = run }
+    if best.placed == most { return best }
+  }
+
+  best
+}
+
+// Gives each sample, in order, the first lane where it has no clash, however full that is. Of
+// those, it places the smallest that the run as a whole has room for.
+fn choose(edit run: Arrangement, order: [Size], smallest_first: [Size]) {
+  var lanes = List.filled(run.machine.lanes, BitSet())
+  for at in order {
+    if edit lanes.first_where(members => not members.has_any(run.clashes[at])) is some(members) {
+      members.add(at)
+    }
+  }
+
+  for at in smallest_first {
+    if run.pool[at].reads > run.room.sum() { break }
+    run.move(at, lanes.find_where(members => members.has(at)))
+  }
+}

@@ -1,0 +1,25 @@
+import ./clash_graph
+import ./helpers { machine_with, one_tag }
+import ./tags
+
+// `first_fit` would make a bad division safe, and so hide the mistake as a poor plan.
+test "a packed run has no clash and no overfull lane, and its counts are right" (seed: u32) {
+  var rng = random.new(seed)
+  settings = one_tag(4, rng.below(2))
+  machine = machine_with(1 + rng.below(5), 100)
+  largest = 1 + rng.below(120)
+  pool = List.filled_by(rng.below(30), i => Sample {
+    name: "s{i}",
+    tag: List.filled_by(2 + rng.below(3), _ => tags.Base.all[rng.below(4)]),
+    reads: 1 + rng.below(largest),
+  })
+
+  clashes = clash_graph.of(pool, settings)
+  run = pack(pool, clashes, machine)
+  expect run.placed == run.division.count(lane => lane is not none)
+  for lane in 0..machine.lanes {
+    members = List.filled_by(pool.size, at => at).filter(at => run.division[at] == lane)
+    expect 0 <= run.room[lane] == 100 - members.sum(at => pool[at].reads)
+    expect not members.any(at => members.any(other => clashes[at].has(other)))
+  }
+}
