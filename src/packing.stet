@@ -4,6 +4,7 @@ import bitset { BitSet }
 import random
 import ./arrangements { Arrangement }
 import ./balance
+import ./displace
 import ./samples { Sample }
 import ./search { Cost, Division }
 import ./sequencer { Sequencer }
@@ -52,6 +53,7 @@ fn pack(pool: [Sample], clashes: [BitSet], machine: Sequencer) -> Arrangement {
     if best.placed == most { return best }
   }
 
+  displace.improve(edit best, smallest_first, most, effort, edit rng)
   best
 }
 

@@ -306,6 +306,13 @@ test "for each first tag, the lanes go to the plates that have the most samples 
   expect_placed_in_any_order(pool, two_tags(5, 0, 5, 0), lanes, most)
 }
 
+// The lane has room for 199 of the plate, which take 13 of its rows. The other 11 tags are free.
+test "a lane is shared between one-tag samples and part of a plate that overfills it" {
+  single = List.filled_by(24, row => well(0, row, none, 100_000))
+  double = List.filled_by(384, at => well(1, at / 16, at % 16, 2_000_000))
+  expect_placed_in_any_order(single + double, two_tags(5, 0, 5, 0), 1, 210)
+}
+
 // ## No plan gets worse
 
 // Random tags and reads, from a few clashes and lanes to spare, to many and an overfull run.
