@@ -656,6 +656,17 @@ test "plates of one kit that overfill a run lose only what they must" with scena
   expect_totals_in_both_orders(options, "8 0", plates, totals)
 }
 
+test "four plates with unequal reads take four lanes, though the machine has more" with scenarios {
+  is_by_plate = each(false, true)
+  pool = List.filled_by(384, at => {
+    "{nth_tag(if is_by_plate { at % 96 } else { at / 4 })} {20_000 * (1 + at * at % 397)}"
+  })
+
+  with_options(each("--lanes 4", ""), () => {
+    expect review_plates("ann", "8 0", [pool]).ends_with("OK draft lanes=4 placed=384 returned=0\n")
+  })
+}
+
 // ## Even sheets
 
 // Submits a pool on a new connection, and returns its final sheet.
