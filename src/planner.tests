@@ -162,6 +162,22 @@ test "plates that share a kit are placed in full, if each fills 85% of a lane" {
     == Cost { returned: 0, lanes: plates }
 }
 
+test "plates that each nearly fill a lane take one each, however many the machine has" {
+  size = each(12, 96)
+  plates = each(2, 4, 7)
+  percent = each(95, 99)
+  var rng = random.new(each(0..2)), pool = List<Sample>()
+  for number in 0..plates { pool.append(plate(edit rng, "plate{number}", size, percent)) }
+  rng.shuffle(edit pool)
+
+  // A sample that no lane could take doesn't stop the others from being packed.
+  pool.append(plate(edit rng, "large", 1, 101))
+  for lanes in [plates, 8, 64] {
+    expect cost_of(divide(pool, exact_tags, machine_with(lanes, lane_capacity)))
+      == Cost { returned: 1, lanes: plates }
+  }
+}
+
 test "plates that share a kit of two tags are placed in full too" {
   size = each(24, 48, 96, 384)
   plates = each(4, 8)
