@@ -23,6 +23,47 @@ pub fn return_fewer(
   if run.placed > placed { run.division } else { none }
 }
 
+// Looks for a division that places the same samples as a plan with this cost, on fewer lanes. It
+// packs them as a smaller machine would.
+pub fn use_fewer_lanes(
+  pool: [Sample],
+  clashes: [BitSet],
+  machine: Sequencer,
+  cost: Cost,
+) -> Division? {
+  // No lane can be spared while a returned sample could use it.
+  placed = pool.size - cost.returned
+  if placed < placeable(pool, machine).size { return none }
+
+  // The fewest is tried first, since it's often enough, and then the range is halved.
+  var best: Division? = none, enough = cost.lanes
+  var fewest = fewest_lanes(pool, clashes, machine), lanes = fewest
+  while fewest < enough {
+    run = pack(pool, clashes, Sequencer { ..machine, lanes })
+    if run.placed == placed {
+      best = run.division
+      enough = lanes
+    } else {
+      fewest = lanes + 1
+    }
+
+    lanes = (fewest + enough) / 2
+  }
+
+  best
+}
+
+// The placeable samples need at least this many, for their reads or for a group that all clash.
+fn fewest_lanes(pool: [Sample], clashes: [BitSet], machine: Sequencer) -> Size {
+  var group = BitSet(), reads = 0
+  for at in placeable(pool, machine).sorted_by(at => -clashes[at].count()) {
+    if clashes[at].has_all(group) { group.add(at) }
+    reads += pool[at].reads
+  }
+
+  max(group.count(), reads.ceil_div(machine.lane_capacity))
+}
+
 // The samples that an empty lane could take.
 fn placeable(pool: [Sample], machine: Sequencer) -> List<Size> {
   List.filled_by(pool.size, at => Size(at)).filter(at => pool[at].reads <= machine.lane_capacity)

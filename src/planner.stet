@@ -39,6 +39,10 @@ pub fn divide(pool: [Sample], settings: Settings, machine: Sequencer) -> Plan {
     keep_better(edit best, first_fit(in_lane_order(pool, division, machine), settings, machine))
   }
 
+  if packing.use_fewer_lanes(pool, clashes, machine, cost_of(best)) is some(division) {
+    keep_better(edit best, first_fit(in_lane_order(pool, division, machine), settings, machine))
+  }
+
   best
 }
 
