@@ -667,6 +667,49 @@ test "four plates with unequal reads take four lanes, though the machine has mor
   })
 }
 
+// ## Reviewing again
+
+// Reviews 192 samples with many clashes. Returns the names of the placed and the returned ones.
+fn review_a_crowded_pool(connection: Str) -> (List<Text>, List<Text>) {
+  pool = List.filled_by(192, at => "{nth_tag(1009 * at % 65_536)} 100000")
+  draft = review_plates(connection, "8 2", [pool])
+  expect draft.contains("\nOK draft lanes=8 ")
+  names = List.filled_by(192, at => "s{at}")
+  returned = names.filter(name => draft.contains("\ntag-clash,{name},"))
+  placed = names.filter(name => not returned.has(name))
+  expect placed.size >= 163 and draft.ends_with(" placed={placed.size} returned={returned.size}\n")
+  (placed, returned)
+}
+
+test "once the returned samples are removed, the others are all placed again" with scenarios {
+  with_options("", () => {
+    (placed, returned) = review_a_crowded_pool("ann")
+    for name in returned { _ = ask("ann", "REMOVE {name}") }
+    expect ask("ann", "REVIEW").ends_with(" placed={placed.size} returned=0\n")
+    _ = ask("ann", "REMOVE {placed[0]}")
+    expect ask("ann", "REVIEW").ends_with(" placed={placed.size - 1} returned=0\n")
+  })
+}
+
+test "what a plan placed outlasts its approval, the same settings and a new sample" with scenarios {
+  with_options("", () => {
+    (placed, returned) = review_a_crowded_pool("ann")
+    _ = ask("ann", "APPROVE")
+    for at, name in returned {
+      expect ask("ann", "REMOVE {name}").starts_with("NOTE approval-canceled\n") == (at == 0)
+    }
+
+    _ = ask("ann", "SETTINGS 8 2\nADD big ACGTACGT 500000000")
+    expect ask("ann", "APPROVE") == not_reviewed
+    draft = ask("ann", "REVIEW")
+    expect draft.ends_with(" placed={placed.size} returned=1\n")
+    expect draft.contains("\ntoo-large,big,\n")
+
+    _ = ask("ann", "SETTINGS 8 0")
+    expect ask("ann", "REVIEW").ends_with("OK draft lanes=1 placed={placed.size} returned=1\n")
+  })
+}
+
 // ## Even sheets
 
 // Submits a pool on a new connection, and returns its final sheet.
