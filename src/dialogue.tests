@@ -1,6 +1,7 @@
 // Holds random dialogues, and judges each reply's text.
 import random
 import tasks
+import ./helpers
 import ./judge { Entry, Judge }
 
 const capacity = 10
@@ -241,6 +242,73 @@ test "the crowded pools reach a cut, and a refusal beyond the first lane" {
   expect replies.any(((sheet, reply)) => reply.contains(",Index2,") and reply != sheet)
   expect replies.any(((_, reply)) => reply.ends_with(" once lane 1 is cut\n"))
   expect replies.any(((_, reply)) => reply.ends_with(" once lane 2 is cut\n"))
+}
+
+// The names in each lane of a sheet, whose lanes have to be numbered with no gaps.
+fn lanes_on(sheet: Str) -> List<List<Text>> {
+  rows = sheet.lines().map(line => line.split(',').list())
+  var lanes = List<List<Text>>()
+  for row in rows {
+    lane = row[0].to_int() else continue
+    expect lane == lanes.size or lane == lanes.size + 1
+    lanes.grow_to(lane, [])
+    lanes[lane - 1].push(row[1])
+  }
+
+  lanes
+}
+
+// More samples are better, and then fewer lanes.
+fn merit_of(lanes: [List<Text>]) -> (Int, Int) {
+  (lanes.sum(lane => lane.size), -lanes.count(lane => not lane.is_empty()))
+}
+
+fn draw_addition(edit rng: random.Rng, name: Str) -> Text {
+  "ADD {name} {judge.spelling(rng.below(65_536), 8)} {1 + rng.below(100)}"
+}
+
+// Changes and reviews a pool with too many clashes for the search to find its best plan. Returns
+// the sheets.
+fn revise_a_hard_pool(seed: Int) -> List<Text> {
+  var rng = random.new(seed)
+  var session = Dialogue(helpers.machine_with([4, 8, 64][seed % 3], 2000))
+  pool = List.filled_by(140, at => "s{at}")
+  _ = session.say("SETTINGS 8 2")
+  for name in pool { _ = session.say(draw_addition(edit rng, name)) }
+
+  var sheets = List<Text>(), remaining = List<List<Text>>()
+  for round in 0..5 {
+    sheet = session.say("REVIEW")
+    expect merit_of(lanes_on(sheet)) >= merit_of(remaining)
+    remaining = lanes_on(sheet)
+    sheets.push(sheet)
+
+    if rng.below(2) == 0 { _ = session.say("APPROVE") }
+    emptied = rng.below(3 * remaining.size)
+    drops_returned = rng.below(3) > 0
+    for name in pool {
+      lane = remaining.find_where(members => members.has(name))
+      if lane == emptied or (lane is none and drops_returned) or rng.below(100) == 0 {
+        _ = session.say("REMOVE {name}")
+        for edit members in remaining { members.retain(member => member != name) }
+        if rng.below(20) == 0 { _ = session.say(draw_addition(edit rng, name)) }
+      }
+    }
+
+    _ = session.say(
+      ["SETTINGS 8 2", "SETTINGS 8 4", draw_addition(edit rng, "new{round}")][rng.below(3)]
+    )
+  }
+
+  sheets
+}
+
+test "whatever is removed or added, a review does as well as what remains of the last plan" {
+  _ = revise_a_hard_pool(each(0..9))
+}
+
+test "the same commands get the same plans" {
+  expect revise_a_hard_pool(1) == revise_a_hard_pool(1)
 }
 
 test "CHECK lists 4,096 clashes at most, each once, and counts them all" {
