@@ -14,6 +14,7 @@
 8. A sheet says just what its plan does, and the final sheet has the plan that was reviewed.
 9. `SHEET even` changes nothing, and gives a sheet only while it's approved.
 10. On that sheet, every sample has the lane or the reason that was approved, and each index is the start of the approved one. A lane's `Index` values are all as long as its shortest approved one, and so are its `Index2` values.
+11. While the settings stay the same, a review never places fewer samples than remain from the last plan's lanes. If it places just that many, it uses no more lanes than they still occupy.
 
 ## Other rules
 - The institute decides the number of lanes and their capacity, when it starts the server. A scientist negotiates only each tag's length and tolerance.
@@ -29,4 +30,4 @@
 - One lane that can't be cut safely refuses the whole of `SHEET even`, since a sheet with that lane left uneven would be rejected too. The refusal names one pair, in the first such lane.
 - An empty pool can be reviewed and approved, and its sheet has no rows.
 - A last line with no newline isn't carried out, since it may have been cut short.
-- The same pool, submitted in the same order, always gets the same plan. The plan that takes the samples in the order submitted is kept unless another is better.
+- The same commands always get the same plans. The plan that takes the samples in the order submitted is kept unless another is better, and the last plan's lanes are kept only if they beat a new division.

@@ -1,6 +1,7 @@
 // One scientist's dialogue: carries out each command, and words its reply.
 import cores
 import ./cuts { Cut }
+import ./lanes { Lane }
 import ./protocol { Command }
 import ./refusal { Refusal }
 import ./reports
@@ -68,6 +69,17 @@ pub fn Dialogue.answer(edit self, command: Command) -> Text {
       (:review, :submitting) => @stage() is :reviewed(_)
       (:approve, :reviewed(plan)) => identical(@stage(), :approved(plan))
       (_, stage) => identical(@stage(), stage)
+    }
+  }
+
+  // A review does at least as well as what remains of the last plan's lanes. They lose just the
+  // samples that are removed, until the settings change.
+  claim if succeeds {
+    match (command, @stage()) {
+      _ if @settings() != old @settings() => @last_lanes().is_empty()
+      (:review, :reviewed(plan) | :approved(plan)) => plan.does_as_well_as(old @last_lanes())
+      (:remove(name), _) => lanes.lose_only(name, old @last_lanes(), @last_lanes())
+      else => identical(@last_lanes(), old @last_lanes())
     }
   }
 
@@ -190,6 +202,10 @@ spec fn Dialogue.pool(self) -> [Sample] {
 }
 
 spec fn Dialogue.stage(self) -> Stage { @submission?.stage else :submitting }
+
+spec fn Dialogue.last_lanes(self) -> [Lane] {
+  if @submission is some(submission) { submission.last_lanes() } else { [] }
+}
 
 spec fn Dialogue.has_sample(self, name: Str) -> Bool {
   any sample in @pool() { sample.name == name }

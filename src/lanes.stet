@@ -53,3 +53,20 @@ pub fn Lane.try_add(edit self, sample: Sample) -> Bool {
   @reads += sample.reads
   true
 }
+
+pub fn Lane.try_remove(edit self, sample: Sample) -> Bool {
+  at = @members.find(sample) else return false
+  _ = @members.remove(at)
+  @reads -= sample.reads
+  true
+}
+
+// Each lane has the members that it had, except for the one with this name.
+pub spec fn lose_only(name: Str, before: [Lane], after: [Lane]) -> Bool {
+  after.size == before.size and every at in 0..before.size {
+    every sample: Sample {
+      after[at].members.count_of(sample)
+        == if sample.name == name { 0 } else { before[at].members.count_of(sample) }
+    }
+  }
+}

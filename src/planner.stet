@@ -1,8 +1,9 @@
-// Chooses a plan for a pool. Every candidate is just an order of the samples, and `first_fit` turns
-// any order into a safe plan.
+// Chooses a plan for a pool. What a search proposes is just an order of the samples, and
+// `first_fit` turns any order into a safe plan.
 import ./clash_graph
 import ./packing
 import ./plans { Plan, first_fit }
+import ./remnants { Remnant }
 import ./samples { Sample }
 import ./search { Cost, Division }
 import ./sequencer { Sequencer, Settings }
@@ -43,6 +44,20 @@ pub fn divide(pool: [Sample], settings: Settings, machine: Sequencer) -> Plan {
     keep_better(edit best, first_fit(in_lane_order(pool, division, machine), settings, machine))
   }
 
+  best
+}
+
+// A search can do worse on part of a pool than it did on the whole, so the last plan is a candidate
+// too.
+pub fn divide_again(pool: [Sample], settings: Settings, machine: Sequencer, last: Remnant) -> Plan {
+  proved require last.is_for(pool, settings, machine)
+  claim result.settings == settings and result.machine == machine
+  claim result.accounts_for(pool)
+  claim if plans.can_share_a_lane(pool, settings, machine) { result.lanes[0].members == pool }
+  claim result.does_as_well_as(last.lanes)
+
+  var best = divide(pool, settings, machine)
+  keep_better(edit best, plans.fill_up(last.lanes, last.unplaced, settings, machine))
   best
 }
 

@@ -9,10 +9,7 @@ pub type Plan {
   pub readonly lanes: List<Lane>,
   pub readonly returned: List<Sample> = [],
 }
-  claim @lanes.size == @machine.lanes
-  claim every lane in @lanes {
-    lane.settings == @settings and lane.capacity == @machine.lane_capacity
-  }
+  claim are_lanes_of(@lanes, @settings, @machine)
   // A sample is returned only if no lane could take it.
   claim every sample in @returned {
     every lane in @lanes { not lane.can_take(sample) }
@@ -21,17 +18,34 @@ pub type Plan {
 pub type Reason = too_large | no_room | tag_clash(Name)
 
 pub spec fn Plan.appearances(self, sample: Sample) -> Int {
-  @lanes.sum(lane => lane.members.count_of(sample)) + @returned.count_of(sample)
+  count_in(@lanes, sample) + @returned.count_of(sample)
 }
 
-pub spec fn Plan.sample_count(self) -> Int {
-  @lanes.sum(lane => lane.members.size) + @returned.size
-}
+pub spec fn Plan.sample_count(self) -> Int { count_placed(@lanes) + @returned.size }
 
 // Each sample of the pool is in one lane or returned, and there are no others.
 pub spec fn Plan.accounts_for(self, pool: [Sample]) -> Bool {
   @sample_count() == pool.size
     and every sample: Sample { @appearances(sample) == pool.count_of(sample) }
+}
+
+pub spec fn count_placed(lanes: [Lane]) -> Int { lanes.sum(lane => lane.members.size) }
+
+pub spec fn count_in(lanes: [Lane], sample: Sample) -> Int {
+  lanes.sum(lane => lane.members.count_of(sample))
+}
+
+pub spec fn are_lanes_of(lanes: [Lane], settings: Settings, machine: Sequencer) -> Bool {
+  lanes.size == machine.lanes and every lane in lanes {
+    lane.settings == settings and lane.capacity == machine.lane_capacity
+  }
+}
+
+// It places more samples than these lanes have, or as many on no more lanes than they occupy.
+pub spec fn Plan.does_as_well_as(self, lanes: [Lane]) -> Bool {
+  count_placed(@lanes) > count_placed(lanes)
+    or (count_placed(@lanes) == count_placed(lanes)
+      and @lanes.count(lane => lane.members.size > 0) <= lanes.count(lane => lane.members.size > 0))
 }
 
 pub spec fn can_share_a_lane(pool: [Sample], settings: Settings, machine: Sequencer) -> Bool {
@@ -60,7 +74,36 @@ pub fn first_fit(pool: [Sample], settings: Settings, machine: Sequencer) -> Plan
   plan
 }
 
+// Keeps the samples that these lanes have, and puts each of the others in the first lane that can
+// take it.
+pub fn fill_up(lanes: [Lane], others: [Sample], settings: Settings, machine: Sequencer) -> Plan {
+  proved require are_lanes_of(lanes, settings, machine)
+  claim result.settings == settings and result.machine == machine
+  claim result.sample_count() == count_placed(lanes) + others.size
+  claim every sample: Sample {
+    result.appearances(sample) == count_in(lanes, sample) + others.count_of(sample)
+  }
+
+  claim result.does_as_well_as(lanes)
+
+  // A sheet's lanes are numbered with no gaps.
+  var plan = Plan { machine, settings, lanes: lanes.sorted_by(lane => lane.members.is_empty()) }
+  for at, sample in others {
+    invariant plan.sample_count() == count_placed(lanes) + at
+    invariant every other: Sample {
+      plan.appearances(other) == count_in(lanes, other) + others[..at].count_of(other)
+    }
+
+    invariant plan.does_as_well_as(lanes)
+
+    plan.place(sample)
+  }
+
+  plan
+}
+
 fn Plan.place(edit self, sample: Sample) {
+  claim count_placed(@lanes) > count_placed(old @lanes) or identical(@lanes, old @lanes)
   claim @sample_count() == (old self).sample_count() + 1
   claim every other: Sample {
     @appearances(other) == (old self).appearances(other) + Int(identical(other, sample))

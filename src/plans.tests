@@ -22,6 +22,15 @@ test "a sample that no lane can take is returned with its reason" {
   expect plan.reasons() == [:too_large, :no_room, :tag_clash("b")]
 }
 
+test "filling up keeps the lanes' samples together, and leaves no empty lane before them" {
+  var lanes = two_lanes_of_ten(["a AAAA 1", "b AAAA 1", "c AAAC 1"]).lanes
+  expect lanes[0].try_remove(pool_of(["a AAAA 1"])[0])
+  expect layout(fill_up(lanes, [], one_tag(4, 1), machine_with(2, 10))) == "b|"
+
+  others = pool_of(["c AAAC 1", "d CCCC 9", "e AACC 1"])
+  expect layout(fill_up(lanes, others, one_tag(4, 1), machine_with(2, 10))) == "b d|c"
+}
+
 test "a clash isn't blamed if the lanes then filled up" {
   plan = two_lanes_of_ten(["a AAAA 1", "b AAAA 1", "c AAAA 1", "d CCCC 9", "e GGGG 9"])
   expect plan.reasons() == [:no_room]

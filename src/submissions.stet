@@ -1,7 +1,9 @@
 // One scientist's settings, samples and approval, and the rules for changing them.
+import ./lanes { Lane }
 import ./planner
 import ./plans { Plan }
 import ./refusal { Refusal }
+import ./remnants { Remnant }
 import ./samples { Sample }
 import ./sequencer { Sequencer, Settings }
 
@@ -14,7 +16,11 @@ pub type Submission {
   pub readonly settings: Settings,
   pub readonly pool: List<Sample> = [],
   pub readonly stage: Stage = :submitting,
+  pub readonly remnant: Remnant? = none,  // of a plan that was canceled by a change of samples
 }
+  claim if @remnant is some(remnant) {
+    @stage is :submitting and remnant.is_for(@pool, @settings, @machine)
+  }
   claim @pool.size <= max_samples
   // A name on a sheet stands for just one sample.
   claim every i, first in @pool {
@@ -37,6 +43,12 @@ pub type Submission {
     if @stage is :approved(_) { identical(@stage, old @stage) }
   }
 
+// What remains of the last plan's lanes. There are none until a review under these settings.
+pub spec fn Submission.last_lanes(self) -> [Lane] {
+  if @stage is :reviewed(plan) | :approved(plan) { return plan.lanes }
+  if @remnant is some(remnant) { remnant.lanes } else { [] }
+}
+
 pub fn Submission.new(machine: Sequencer, settings: Settings) -> Submission {
   Submission { machine, settings }
 }
@@ -51,6 +63,7 @@ pub fn Submission.agree(edit self, settings: Settings) {
   if settings == @settings { return }
   @settings = settings
   @stage = :submitting
+  @remnant = none
 }
 
 pub fn Submission.add(edit self, take sample: Sample) {
@@ -61,14 +74,24 @@ pub fn Submission.add(edit self, take sample: Sample) {
 
   if @pool.any(other => other.name == sample.name) { fail Refusal.duplicate_name }
   if @pool.size >= max_samples { fail Refusal.too_many_samples }
+  @cancel_plan()
+  if edit @remnant is some(remnant) { remnant.add(sample) }
   @pool.push(sample)
-  @stage = :submitting
 }
 
 pub fn Submission.remove(edit self, name: Str) {
   claim every sample in old @pool { @pool.has(sample) == (sample.name != name) }
+  claim if succeeds { lanes.lose_only(name, old @last_lanes(), @last_lanes()) }
 
-  _ = @pool.remove(@position_of(name))
+  at = @position_of(name)
+  @cancel_plan()
+  sample = @pool.remove(at)
+  if edit @remnant is some(remnant) { remnant.remove(sample) }
+}
+
+// The plan can no longer be approved, but the next review has to match what remains of it.
+fn Submission.cancel_plan(edit self) {
+  if @stage is :reviewed(plan) | :approved(plan) { @remnant = Remnant(plan) }
   @stage = :submitting
 }
 
@@ -77,9 +100,15 @@ pub fn Submission.remove(edit self, name: Str) {
 pub fn Submission.reviewed(self) -> Submission {
   claim result.settings == @settings and result.pool == @pool
   claim if @stage is :submitting { result.stage is :reviewed(_) } else { identical(result, self) }
+  claim if result.stage is :reviewed(plan) | :approved(plan) { plan.does_as_well_as(@last_lanes()) }
 
   if @stage is not :submitting { return self }
-  Submission { ..self, stage: :reviewed(planner.divide(@pool, @settings, @machine)) }
+  plan = match @remnant {
+    some(remnant) => planner.divide_again(@pool, @settings, @machine, remnant)
+    none => planner.divide(@pool, @settings, @machine)
+  }
+
+  Submission { ..self, stage: :reviewed(plan), remnant: none }
 }
 
 pub fn Submission.approve(edit self) {
