@@ -106,6 +106,12 @@ fn submit_uneven(port: net.Port) {
   check_names(sheet)
   rows = sheet.map(row => row.split(',').list())
   for lane in 1..=64 { check_lane(rows.filter(row => row[0] == "{lane}")) }
+
+  // Without the returned samples, the run is as full as the planner could make it.
+  returned = rows.filter(row => row[0] == "no-room" or row[0] == "tag-clash")
+  for row in returned { _ = ask(client, "REMOVE {row[1]}\n") }
+  totals = "lanes=64 placed={pool_size - returned.size} returned=0"
+  check_end(ask(client, "REVIEW\n"), "OK draft {totals}")
 }
 
 fn check_lane(rows: [List<Str>]) {
