@@ -1,7 +1,7 @@
 # Notes
 
 ## Open questions about the spec
-- What should `SHEET even` do when the cut would let two samples of a lane be confused? The ticket doesn't say, and such a sheet would break rule 1. Under `SETTINGS 8 1`, `AAAAAAAA` and `AAAAACCC` may share a lane with `GGGGGG`, but cut to six letters they differ in just one. An empty `Index2` does the same to samples that only their second tags set apart. For now the command is refused as `cut-clash`. Giving such a pool an even sheet would take a `REVIEW` that plans for the cut, and the ticket keeps `REVIEW` as it is.
+None.
 
 ## Rules that must always hold
 1. No possible read fits two samples in one lane, by their tags or by the sheet's `Index` and `Index2`, whichever way the machine reads the second tag, and even after `SHEET even` has cut them. A read fits a sample if each of its parts is within its own tolerance.
@@ -26,7 +26,6 @@
 - The search is bounded, so beyond ten samples, some may be returned though all could be placed. Take eight plates with one kit's tags, each of which fits one of eight lanes, and shuffle them. With three samples to a plate, one or two were returned in 1 of 40 trials if a plate filled 85% of a lane, and in 22 of 40 at 95%.
 - There's no limit for each address. One computer on the institute's own network can take every connection, and keep them by sending a line every half hour. Others then get `ERR server-full`.
 - A clash is `shortened` or `tag2-unread` even if the letters that would settle it are beyond the machine's maximum.
-- A misread letter is one letter read as another. Inserted and dropped letters aren't considered.
 - One lane that can't be cut safely refuses the whole of `SHEET even`, since a sheet with that lane left uneven would be rejected too. The refusal names one pair, in the first such lane.
 - An empty pool can be reviewed and approved, and its sheet has no rows.
 - A last line with no newline isn't carried out, since it may have been cut short.

@@ -64,7 +64,7 @@ A command is one line of up to 1,024 bytes, and blank lines are ignored. A longe
 | `SHEET [even]` | Returns the final sheet again. With `even`, each lane's indexes are cut to one length. |
 | `QUIT` | Ends the dialogue. |
 
-Only names are case-sensitive. A tag is cut to the length that's read, and a shorter one is assumed to be followed by any letters at all.
+Only names are case-sensitive. A tag is cut to the length that's read, and a shorter one is assumed to be followed by any letters at all. A misread letter is one letter read as another: inserted and dropped letters aren't considered.
 
 The cause of a clash is the first of these that applies:
 1. `identical`: the first tags as submitted are equal, and the second tags are equal or both absent.
@@ -149,7 +149,7 @@ The cut may drop the letters that set two samples apart. If some read would then
     > SHEET even
     ERR cut-clash liver and brain could be confused once lane 1 is cut
 
-Plain `SHEET` still gives the approved sheet, but trimming it by hand would have the same fault. To get an even one, agree on lengths that are no longer than the pool's shortest tags (here `SETTINGS 6 1`), or on two numbers if some samples have no second tag. Then review and approve again, which may take more lanes or return more samples.
+`REVIEW` doesn't plan for the cut. Plain `SHEET` still gives the approved sheet, but trimming it by hand would have the same fault. To get an even one, agree on lengths that are no longer than the pool's shortest tags (here `SETTINGS 6 1`), or on two numbers if some samples have no second tag. Then review and approve again, which may take more lanes or return more samples. If only a few samples have a short or missing tag, removing those may cost far less than changing the settings.
 
 ## What's proved
 Of the dialogue (`answer` in src/dialogue.stet):
