@@ -15,6 +15,8 @@ None.
 9. `SHEET even` changes nothing, and gives a sheet only while it's approved.
 10. On that sheet, every sample has the lane or the reason that was approved, and each index is the start of the approved one. A lane's `Index` values are all as long as its shortest approved one, and so are its `Index2` values.
 11. While the settings stay the same, a review never places fewer samples than remain from the last plan's lanes. If it places just that many, it uses no more lanes than they still occupy.
+12. No change to the planner gives a pool a worse plan: more samples returned, or as many on more lanes.
+13. A client that never pauses for 30 minutes gets each reply whole, however it ends the dialogue, unless the server shuts down.
 
 ## Other rules
 - The institute decides the number of lanes and their capacity, when it starts the server. A scientist negotiates only each tag's length and tolerance.
@@ -23,10 +25,10 @@ None.
 - Scientists don't share a run, and a submission ends with its connection. Each connection plans a whole run of its own, and the sheet is its only record.
 - The scientist approves, after seeing the proposed division.
 - When not everything fits, the server aims to return the fewest samples, which favors small ones, and then to use the fewest lanes.
-- The search is bounded, so beyond ten samples, some may be returned though all could be placed. Take eight plates with one kit's tags, each of which fits one of eight lanes, and shuffle them. With three samples to a plate, one or two were returned in 1 of 40 trials if a plate filled 85% of a lane, and in 22 of 40 at 95%.
 - There's no limit for each address. One computer on the institute's own network can take every connection, and keep them by sending a line every half hour. Others then get `ERR server-full`.
 - A clash is `shortened` or `tag2-unread` even if the letters that would settle it are beyond the machine's maximum.
 - One lane that can't be cut safely refuses the whole of `SHEET even`, since a sheet with that lane left uneven would be rejected too. The refusal names one pair, in the first such lane.
 - An empty pool can be reviewed and approved, and its sheet has no rows.
+- A client whose silence ends its dialogue has 30 more minutes to go on reading, if replies are still on their way. It keeps its place meanwhile, and `ERR idle` follows them.
 - A last line with no newline isn't carried out, since it may have been cut short.
-- The same commands always get the same plans. The plan that takes the samples in the order submitted is kept unless another is better, and the last plan's lanes are kept only if they beat a new division.
+- The plan that takes the samples in the order submitted is kept unless another is better. The last plan's lanes are kept only if they beat a new division.

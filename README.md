@@ -79,6 +79,18 @@ The server closes a connection after an unknown or overlong line if no settings 
 
 Replies wait for their reader in the same way once the dialogue has ended, whether by `QUIT`, by closing the sending side or by `ERR idle`, unless the server shuts down. Whatever is sent after the end is ignored. The connection closes after the last reply, and its place is free once the client has every reply or has gone.
 
+## How good a plan is
+`REVIEW` aims to return the fewest samples, and then to use the fewest lanes. The same commands always get the same plans.
+
+A review places at least as many samples as remain from the last plan's lanes, whatever has been removed or added since. If it places just that many, it uses no more lanes than they still occupy, though they needn't be the same samples or lanes. So withdrawing the returned samples gives a clean sheet. A sample that's removed and added again counts as new. Changing the settings ends this promise, and agreeing on the same ones doesn't.
+
+With up to ten samples, the plan is the best there is. With more, the search is bounded, and a better plan may exist. These limits were measured by hand:
+- **Lanes that are almost exactly full.** Take shuffled plates of one kit, each of which fits a lane, with reads that vary tenfold. Eight plates of 3, 12 or 96 samples were placed in full on eight lanes in all 40 trials if each filled 95% of a lane. At 99%, plates of three lost one sample in 11 trials, and the others lost none. At 100%, plates of 12 or 96 always lost one, and four of them nearly always took five lanes.
+- **One-tag and two-tag plates that also overfill the run.** Of 150 such pools, 143 got the best plan, and the rest returned at most four samples more than they might have. One pool of 3,840 returned 1,575, where 1,557 might do.
+- **Many unrelated clashes,** as between random eight-letter tags under `SETTINGS 8 2`. The best plan isn't known for these, and the order of the samples can change how many are returned.
+
+Reviewing 4,096 samples with one tag or two, for 1 to 64 lanes, took from 0.2 to 1.8 seconds and up to 17 MB, depending on the pool.
+
 ## A second tag
 A pool may mix samples with one tag and two, under any settings. Four numbers in `SETTINGS` have the second tag read. Two mean that it isn't, whatever was agreed before, but it's kept.
 
@@ -157,6 +169,7 @@ Of the dialogue (`answer` in src/dialogue.stet):
 - After `OK agreed`, the settings that were asked for are in force until others are agreed. The pool is just the samples that were added and not removed, with each second tag turned if the machine is a reverse one.
 - The machine accepts its own counteroffer, and accepts no settings that are nearer to the ones asked for. Nearness is the change in a tag's length plus the change in its mismatches (src/sequencer.stet).
 - Any change to the settings or the samples cancels a review or an approval, and nothing else does. The reply says when an approval was canceled, and only approving a new review gives another.
+- While the settings stay the same, a review places at least as many samples as remain from the last plan's lanes, and if no more, uses no more lanes than they occupy. Only `REMOVE` takes a sample out of those lanes, and only the one that it names.
 - A final sheet is given only while approved. It shows the plan (the division among lanes) that was reviewed, which is for the current settings and samples.
 - `SHEET even` changes nothing. It's allowed exactly when there's an approval, and no read would fit two samples of a lane once their indexes are cut. If it's refused as `cut-clash`, some read really would fit that pair (src/cuts.stet, src/sheet_format.stet).
 - In answer to a line, a connection sends only the dialogue's latest reply, a refusal or the greeting (src/talk.stet).
@@ -181,13 +194,17 @@ The proofs begin at a parsed command, and end where a reply is handed to the con
 - Parsing, the options and the greeting, which code a refusal has, how a counteroffer or a `cut-clash` is worded, and how letters, causes, directions and `draft` or `final` are spelled.
 - That `CHECK`, `REVIEW` and `SHEET even` are `busy` only when their work is canceled, as it is when a shutdown runs out of time. The proofs would let them always be.
 - That each line is answered once, even if the client pauses or sends a whole pool before it reads, that connections don't affect each other, and when they're closed.
+- That replies outlast the end of a dialogue, and that a client that has read them or gone frees its place (test/endings.stet, test/full.stet). slow/pauses.sh, which is run by hand, does the first with real pauses of 20 minutes. The cut-off after 30 minutes without reading, once a dialogue has ended, was only checked by hand.
 - That a full server turns a newcomer away, and keeps the submissions that it has (test/full.stet).
 - That the claims mean what this page says. A judge that shares no code with the server checks the sheets, even sheets and clashes of random dialogues against every possible read of up to four letters in each part, in both directions (src/judge.tests).
-- How good a plan is (src/planner.tests). With up to ten samples, it returns the fewest possible, and then uses the fewest lanes, which is tested on 1 to 10 lanes and on 64, and with two tags on six of those. With more, the search is bounded, so a cleverer division may exist, most of all when the run is nearly full or many tags clash (NOTES.md has figures). The loss can be large: a few samples that each clash with many others can be kept, and hundreds returned in their place (REVIEWS.md). In the tested pools, which have 24 to 384 samples with unequal reads, on eight lanes:
+- How good a plan is (src/planner.tests), and that the same commands get the same plans. That up to ten samples get the best plan is tested on 1 to 10 lanes and on 64, and with two tags on six of those. In the larger pools that are tested:
   - plates that each fill 70% or 85% of a lane are placed in full, though their tags clash with other plates' (with two tags, only at 85%);
+  - plates of one kit that each fill 95% or 99% of a lane take one each, however many lanes the machine has;
+  - plates of one kit that overfill a run, and mixes of one-tag and two-tag plates, lose only what they must, whether they're added in order, backwards or shuffled;
+  - 72 random pools get no worse a plan than the one that's recorded for them;
   - samples with no clashes use no more lanes than their reads need, and an overfull run of them returns at most one more than it has to.
 - That checking one sample doesn't go through every pair (src/clashes.tests).
-- The largest pools, several at once (test/run.stet), and the largest with two tags (test/two_tags.stet). slow/timed.sh, which is run by hand, checks that no reply to that one takes ten seconds. Measured by hand, reviewing 4,096 samples with one tag or two for 64 lanes took from 0.2 to 1.6 seconds, depending on the pool and the computer, and `SHEET even` took about 0.1 seconds with all 4,096 in one lane.
+- The largest pools, several at once (test/run.stet), and the largest with two tags (test/two_tags.stet). slow/timed.sh, which is run by hand, checks that no reply to that one takes ten seconds. Measured by hand, `SHEET even` took about 0.1 seconds with all 4,096 in one lane.
 
 ## What's checked at run time
 The limits on names, tags and numbers are checked as a line is parsed. Any index or sum that the compiler couldn't prove safe is checked as it runs, and a failure ends only that connection.

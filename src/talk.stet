@@ -28,7 +28,8 @@ pub const options: listener.Options = listener.Options {
   close_wait: max_pause,
   shutdown_timeout: 4s,
   files_per_connection: 0,
-  memory_per_connection: 8 << 20,  // Reviewing the largest pool takes about this much.
+  // The largest pool and its plan take less. A review can take twice this, but few run at once.
+  memory_per_connection: 8 << 20,
   limits: tasks.Limits { cpu: :per_slice(10s), memory: 32 << 20 },
 }
 
