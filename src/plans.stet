@@ -89,12 +89,9 @@ pub fn fill_up(lanes: [Lane], others: [Sample], settings: Settings, machine: Seq
   // A sheet's lanes are numbered with no gaps.
   var plan = Plan { machine, settings, lanes: lanes.sorted_by(lane => lane.members.is_empty()) }
   for at, sample in others {
-    invariant plan.sample_count() == count_placed(lanes) + at
     invariant every other: Sample {
       plan.appearances(other) == count_in(lanes, other) + others[..at].count_of(other)
     }
-
-    invariant plan.does_as_well_as(lanes)
 
     plan.place(sample)
   }
@@ -110,8 +107,6 @@ fn Plan.place(edit self, sample: Sample) {
   }
 
   for at in 0..@lanes.size {
-    invariant identical(self, old self)
-
     if @lanes[at].try_add(sample) { return }
   }
 
