@@ -34,6 +34,14 @@ pub const options: listener.Options = listener.Options {
 }
 
 pub fn handle_connection(edit connection: listener.Connection, machine: Sequencer) {
+  // It only sends the greeting, the latest answer or a refusal, so never a sheet that's out of
+  // date.
+  claim before listener.Connection.send(_, sent) {
+    (last Dialogue.greeting returned greeting and sent == greeting.bytes)
+      or (last Dialogue.answer returned answer and sent == answer.bytes)
+      or (last Refusal.reply returned refusal and sent == refusal.bytes)
+  }
+
   converse(edit connection, machine) catch reason {
     match reason {
       :closed => finish_sending(connection.socket)
@@ -48,14 +56,6 @@ pub fn handle_connection(edit connection: listener.Connection, machine: Sequence
 }
 
 fn converse(edit connection: listener.Connection, machine: Sequencer) {
-  // It only sends the greeting, the latest answer or a refusal, so never a sheet that's out of
-  // date.
-  claim before listener.Connection.send(_, sent) {
-    (last Dialogue.greeting returned greeting and sent == greeting.bytes)
-      or (last Dialogue.answer returned answer and sent == answer.bytes)
-      or (last Refusal.reply returned refusal and sent == refusal.bytes)
-  }
-
   var session = Dialogue(machine)
   send_reply(edit connection, session.greeting())
   loop {
