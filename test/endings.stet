@@ -8,10 +8,9 @@ import tasks
 
 const pool_size = 1536
 
-// The replies come to 390 KB. A client's system takes about 130 KB before the client reads, and the
-// server's holds 290 KB more, so the dialogue ends at once, with most of them still to be
-// delivered.
-const sheets = 7
+// The replies come to 300 KB. A client's system takes 70 to 130 KB before the client reads, and the
+// server's holds 270 KB more, so the dialogue ends at once, with most of them undelivered.
+const sheets = 5
 
 type Ending = quit | lines_after_quit | half_close | quit_and_half_close | silence
 
@@ -37,7 +36,7 @@ fn check_ending(port: net.Port, ending: Ending, pause: Duration) {
   if ending is :half_close | :quit_and_half_close { Net.shutdown(client) }
 
   var replies = ""
-  for size in [100_000, Int.max_value()] {
+  for size in [60_000, Int.max_value()] {
     _ = tasks.sleep(pause)
     if ending is :lines_after_quit { client.add("\nSHEET\n") }
     _ = tasks.sleep(2s)
