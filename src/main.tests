@@ -131,6 +131,18 @@ test "any other direction is a bad option" with scenarios {
   })
 }
 
+test "a number that's out of range is a bad option, and is named" with scenarios {
+  (option, value) =
+    each(("--lanes", "0"), ("--lanes", "65"), ("--lane-capacity", "0"), ("--max-tag-length", "33"))
+  scenarios.run(main, autostart: false, () => {
+    since = checkpoint()
+    scenarios.start(["--listen", "127.0.0.1:8090", option, value])
+    expect since.exit_codes() == [2]
+    expect since.was_logged(option)
+    expect since.output().is_empty()
+  })
+}
+
 test "a scientist may think for half an hour" with scenarios {
   with_server(() => {
     begin("ann")
@@ -184,6 +196,19 @@ test "a shutdown doesn't wait for an idle client" with scenarios {
     expect since.exit_codes() == [0]
     expect checkpoint().at - since.at < 1000
     expect receive("ann") == "ERR shutting-down\n"
+  })
+}
+
+test "a shutdown doesn't wait for the rest of a line" with scenarios {
+  with_options("", () => {
+    _ = ask("ann", "SETTINGS 8 1")
+    expect write_bytes("ann", "ADD b CC", 1s).bytes() == ""
+    since = checkpoint()
+    send_sigterm()
+    expect since.exit_codes() == [0]
+    reply = write_bytes("ann", "", 1s)
+    expect reply.bytes() == "ERR shutting-down\n"
+    expect reply.is_closed()
   })
 }
 
@@ -273,6 +298,15 @@ test "reading fewer letters can make tags clash, and the full tags are kept" wit
       == "CLASH a b cause=shortened distance=1 read=ACGTAA\nOK clashes=1 listed=1\n"
     _ = ask("ann", "SETTINGS 8 1")
     expect ask("ann", "CHECK") == "OK clashes=0 listed=0\n"
+  })
+}
+
+test "a tag that's another moved along by one letter doesn't clash with it" with scenarios {
+  with_options("", () => {
+    _ = ask("ann", "SETTINGS 8 1")
+    add_all("ann", ["a ACGTACGT 100", "b CGTACGTA 100"])
+    expect ask("ann", "CHECK") == no_clashes
+    expect ask("ann", "REVIEW").ends_with("OK draft lanes=1 placed=2 returned=0\n")
   })
 }
 
@@ -710,6 +744,36 @@ test "what a plan placed outlasts its approval, the same settings and a new samp
   })
 }
 
+test "a sample that's removed and added again counts as new" with scenarios {
+  with_options("--lanes 1", () => {
+    _ = ask("ann", "SETTINGS 8 1")
+    add_all("ann", ["a AAAAAAAA 100", "b AAAAAAAA 100"])
+    first = ask("ann", "REVIEW")
+    expect first.contains("\n1,a,AAAAAAAA,100\n") and first.contains("\ntag-clash,b,a\n")
+
+    _ = ask("ann", "REMOVE a")
+    add_all("ann", ["a AAAAAAAA 100"])
+    second = ask("ann", "REVIEW")
+    expect second.contains("\n1,b,AAAAAAAA,100\n") and second.contains("\ntag-clash,a,b\n")
+  })
+}
+
+test "a sample that was placed gives way to two new ones, but not to one" with scenarios {
+  with_options("--lanes 1 --lane-capacity 100", () => {
+    _ = ask("ann", "SETTINGS 8 1")
+    add_all("ann", ["big AAAAAAAA 100"])
+    _ = ask("ann", "REVIEW")
+    add_all("ann", ["x CCCCCCCC 50"])
+    first = ask("ann", "REVIEW")
+    expect first.contains("\n1,big,AAAAAAAA,100\n") and first.contains("\nno-room,x,\n")
+
+    add_all("ann", ["y GGGGGGGG 50"])
+    second = ask("ann", "REVIEW")
+    expect second.contains("\n1,x,CCCCCCCC,50\n1,y,GGGGGGGG,50\n")
+    expect second.ends_with("\nno-room,big,\nOK draft lanes=1 placed=2 returned=1\n")
+  })
+}
+
 // ## Even sheets
 
 // Submits a pool on a new connection, and returns its final sheet.
@@ -836,6 +900,19 @@ test "a cut that could confuse two samples is refused, and the approval stays" w
   })
 }
 
+test "removing the sample with the short tag lets the sheet be cut" with scenarios {
+  with_options("", () => {
+    _ = approve_pool("ann", "8 1", ["a AAAAAAAA 100", "b AAAAACCC 100", "c GGGGGG 100"])
+    expect ask("ann", "SHEET even")
+      == "ERR cut-clash a and b could be confused once lane 1 is cut\n"
+
+    _ = ask("ann", "REMOVE c\nREVIEW\nAPPROVE")
+    sheet = ask("ann", "SHEET even")
+    expect sheet.contains("\n1,a,AAAAAAAA,100\n1,b,AAAAACCC,100\n")
+    expect sheet.ends_with("OK final lanes=1 placed=2 returned=0\n")
+  })
+}
+
 // Going by the cut indexes, d would be blamed on a.
 test "a returned sample keeps the reason that was approved" with scenarios {
   with_options("--lanes 1", () => {
@@ -926,6 +1003,15 @@ fn read_to_end(client: net.Conn) -> Text {
   var replies = List<u8>()
   while client.next() is some(piece) { replies.append(piece) }
   replies.utf8_lossy()
+}
+
+test "a last line with no newline isn't carried out" with scenarios {
+  with_options("", () => {
+    client = net.connect("127.0.0.1", 8090)
+    client.add("SETTINGS 8 1\nADD a ACGTACGT 100\nADD b CCCCCCCC 10")
+    Net.shutdown(client)
+    expect read_to_end(client).ends_with("\nOK added a samples=1\n")
+  })
 }
 
 test "a blank line after QUIT doesn't lose the replies that are unread" with scenarios {

@@ -7,6 +7,8 @@ import tasks
 // Half of the server's 256 MiB, at 8 MiB for each connection.
 const places = 16
 
+const greeting = "OK ready lanes=8 lane-capacity=400000000 max-tag-length=32"
+
 // Reads a reply that has just one line.
 fn read_reply(client: net.Conn) -> Text {
   var reply = ""
@@ -29,7 +31,7 @@ fn check_answer(client: net.Conn, line: Str, expected: Str) {
 
 fn begin(port: net.Port) -> net.Conn {
   client = net.connect("127.0.0.1", port)
-  check_reply(client, "OK ready lanes=8 lane-capacity=400000000 max-tag-length=32")
+  check_reply(client, greeting)
   check_answer(client, "SETTINGS 8 1", "OK agreed tag-length=8 mismatches=1")
   check_answer(client, "ADD a ACGT 1", "OK added a samples=1")
   client
@@ -63,6 +65,28 @@ fn check_places_after_ending(port: net.Port) -> List<net.Conn> {
   clients
 }
 
+// A connection that has sent nothing has no submission to lose.
+fn check_silent_connection(port: net.Port) {
+  var scientists = List<net.Conn>()
+  for _ in 1..places {
+    scientist = net.connect("127.0.0.1", port)
+    check_reply(scientist, greeting)
+    check_answer(scientist, "SETTINGS 8 1", "OK agreed tag-length=8 mismatches=1")
+    scientists.push(scientist)
+  }
+
+  silent = net.connect("127.0.0.1", port)
+  check_reply(silent, greeting)
+  _ = tasks.sleep(6s)
+  newcomer = net.connect("127.0.0.1", port)
+  check_reply(newcomer, greeting)
+  check_reply(silent, "ERR server-full")
+  if silent.next() is not none { panic("the silent connection wasn't closed") }
+  for scientist in scientists {
+    check_answer(scientist, "ADD a ACGT 1", "OK added a samples=1")
+  }
+}
+
 fn main() {
   program = Env.get("PROGRAM") else panic("PROGRAM isn't set")
   port = settings.port("PORT") else panic("PORT isn't set")
@@ -75,6 +99,9 @@ fn main() {
   }) else panic("the server didn't start")
 
   if Exec.stream(server, :output)?.next() is none { panic("the server didn't start") }
+
+  check_silent_connection(port)
+  _ = tasks.sleep(1s)
 
   var scientists = List<net.Conn>()
   for _ in 0..places { scientists.push(begin(port)) }
