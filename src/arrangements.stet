@@ -1,8 +1,8 @@
 // A division that's being worked on, in which a lane may be over capacity for a while. A sample is
 // known by its position in the pool.
 import bitset { BitSet }
+import ./divisions { Division }
 import ./samples { Sample }
-import ./search { Division }
 import ./sequencer { Sequencer }
 
 pub type Arrangement {

@@ -1,14 +1,13 @@
 // Proposes a division by choosing samples for the run as a whole, and only then fitting them to its
-// lanes. As with `search`, a mistake here could make a plan wasteful, but not unsafe.
+// lanes.
 import bitset { BitSet }
 import random
 import ./arrangements { Arrangement }
 import ./balance
 import ./displace
+import ./divisions { Cost, Division }
 import ./samples { Sample }
-import ./search { Cost, Division }
 import ./sequencer { Sequencer }
-import ./spread
 
 // Looks for a division that returns fewer samples than a plan with this cost.
 pub fn return_fewer(
@@ -18,7 +17,7 @@ pub fn return_fewer(
   cost: Cost,
 ) -> Division? {
   placed = pool.size - cost.returned
-  if placed == spread.most_that_fit(pool, machine) { return none }
+  if placed == divisions.most_that_fit(pool, machine) { return none }
   run = pack(pool, clashes, machine)
   if run.placed > placed { run.division } else { none }
 }
@@ -72,7 +71,7 @@ fn placeable(pool: [Sample], machine: Sequencer) -> List<Size> {
 // Places as many samples as it can.
 fn pack(pool: [Sample], clashes: [BitSet], machine: Sequencer) -> Arrangement {
   effort = 1_000_000 + 2000 * pool.size  // for each stage
-  most = spread.most_that_fit(pool, machine)
+  most = divisions.most_that_fit(pool, machine)
   counts = clashes.map(others => others.count())
 
   // Samples with the same first tag are returned together, which may free their lane for another.

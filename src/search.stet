@@ -1,6 +1,6 @@
-// A branch-and-bound search for a good division of a pool. It only proposes one, so a mistake here
-// could make a plan wasteful, but not unsafe.
+// Proposes a division by a branch-and-bound search, which decides the hardest sample first.
 import bitset { BitSet }
+import ./divisions { Cost, Division }
 import ./samples { Sample }
 import ./sequencer { Sequencer }
 
@@ -10,14 +10,6 @@ const backtracking_effort = 1_000_000
 
 // That's enough to try every division of this many samples.
 pub const max_exhaustive_size = 10
-
-// Returning fewer samples matters more than using fewer lanes.
-pub data Cost { returned: Size, lanes: Size }
-
-pub Cost is Ordered
-
-// Each sample's lane, by its position in the pool, or none to return it.
-pub type Division = List<Size?>
 
 type Search {
   pool: [Sample],

@@ -1,20 +1,8 @@
-// Proposes a division that fills the lanes evenly. Filling one lane at a time can use up the room
-// that a later sample needs, when its tag has left it only that lane.
+// Proposes a division that fills the lanes evenly.
+import ./divisions { Division }
 import ./lanes { Lane }
 import ./samples { Sample }
-import ./search { Division }
 import ./sequencer { Sequencer, Settings }
-
-// The most samples that any plan could place, going only by the reads of the whole run.
-pub fn most_that_fit(pool: [Sample], machine: Sequencer) -> Size {
-  var room = machine.lanes * machine.lane_capacity
-  for count, reads in pool.map(sample => sample.reads).sorted() {
-    if reads > min(room, machine.lane_capacity) { return count }
-    room -= reads
-  }
-
-  pool.size
-}
 
 // Takes the `count` smallest samples. From the largest of them down, it gives each the emptiest
 // lane that can take it.
