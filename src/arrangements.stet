@@ -5,6 +5,8 @@ import ./divisions { Division }
 import ./samples { Sample }
 import ./sequencer { Sequencer }
 
+// `Search` has the same counts, and says why it doesn't use these. Filling a lane looks through all
+// the samples for that one lane, so here the blockers have a row for each lane.
 pub type Arrangement {
   pub readonly pool: [Sample],
   pub readonly clashes: [BitSet],
@@ -16,7 +18,7 @@ pub type Arrangement {
   // of the pool clashes with.
   pub readonly members: List<BitSet>,
   pub readonly room: List<Int>,
-  pub readonly blockers: List<List<i16>>,
+  pub readonly blockers_by_lane: List<List<i16>>,
 
   // The work done so far, roughly in samples looked at. Unlike a time limit, a limit on this gives
   // a pool the same plan every time.
@@ -32,11 +34,11 @@ pub fn Arrangement.new(pool: [Sample], clashes: [BitSet], machine: Sequencer) ->
     division: List.filled(pool.size, none),
     members: List.filled(machine.lanes, BitSet()),
     room: List.filled(machine.lanes, Int(machine.lane_capacity)),
-    blockers: List.filled(machine.lanes, List.filled(pool.size, i16(0))),
+    blockers_by_lane: List.filled(machine.lanes, List.filled(pool.size, i16(0))),
   }
 }
 
-// Puts a sample in a lane, or with none, returns it.
+// Puts a sample in a lane, or with none, leaves it out of them all.
 pub fn Arrangement.move(edit self, at: Size, to: Size?) {
   if @division[at] is some(lane) {
     @members[lane].remove(at)
@@ -50,11 +52,15 @@ pub fn Arrangement.move(edit self, at: Size, to: Size?) {
   }
 }
 
+pub fn Arrangement.fits(self, at: Size, lane: Size) -> Bool {
+  @blockers_by_lane[lane][at] == 0 and @pool[at].reads <= @room[lane]
+}
+
 // Updates a lane's counts as a sample joins it, with a `change` of 1, or leaves it, with -1.
 fn Arrangement.count_member(edit self, at: Size, lane: Size, change: i16) {
   @placed += change
   @room[lane] -= change * @pool[at].reads
-  edit counts = @blockers[lane]
+  edit counts = @blockers_by_lane[lane]
   for other in @clashes[at].iter() { counts[other] += change }
   @effort += @clashes[at].count() + @effort_per_set()
 }

@@ -8,41 +8,43 @@ const tries_per_chain = 8
 // `shift` is how many reads that would take from the first lane to the second.
 type Chain { members: List<Size>, shift: Int, is_exchanged: Bool = false }
 
-// Whenever an eighth of the effort goes by with no gain, and once it's all spent, an overfull lane
-// returns its largest sample instead.
-pub fn relieve(edit run: Arrangement, effort: Int, edit rng: random.Rng) {
-  lanes = List.filled_by(run.machine.lanes, lane => lane)
-  end = run.effort + effort
-  var last_gain = run.effort
-  while rng.choice(lanes.filter(lane => run.room[lane] < 0)) is some(overfull) {
-    run.effort += lanes.size
-    if lanes.size == 1 or run.effort >= min(end, last_gain + effort / 8) {
-      largest = run.members[overfull].list().max_by(at => (run.pool[at].reads, at))
-      run.move(largest else panic("an overfull lane has a member"), none)
-      last_gain = run.effort
+// Whenever an eighth of the effort goes by with no gain, and once it's all spent, it takes an
+// overfull lane's largest sample out instead.
+pub fn relieve(edit trial: Arrangement, effort: Int, edit rng: random.Rng) {
+  lanes = List.filled_by(trial.machine.lanes, lane => lane)
+  end = trial.effort + effort
+  var last_gain = trial.effort
+  while rng.choice(lanes.filter(lane => trial.room[lane] < 0)) is some(overfull) {
+    trial.effort += lanes.size
+    if lanes.size == 1 or trial.effort >= min(end, last_gain + effort / 8) {
+      largest = trial.members[overfull].list().max_by(at => (trial.pool[at].reads, at))
+      trial.move(largest else panic("an overfull lane has a member"), none)
+      last_gain = trial.effort
       continue
     }
 
     // A lane with room is likelier to help, but any other may pass the excess on.
     others = rng.sample(lanes.filter(lane => lane != overfull), min(2, lanes.size - 1))
-    other = others.max_by(lane => run.room[lane]) else panic("there's another lane")
-    if even_out(edit run, overfull, other, edit rng) { last_gain = run.effort }
+    other = others.max_by(lane => trial.room[lane]) else panic("there's another lane")
+    if even_out(edit trial, overfull, other, edit rng) { last_gain = trial.effort }
   }
 }
 
 // Returns whether the two lanes are now less over capacity. They're never left more so.
-fn even_out(edit run: Arrangement, first: Size, second: Size, edit rng: random.Rng) -> Bool {
-  var chains = chains_of(run, first, second)
-  shift = choose_exchanges(edit chains, run.room[second] - run.room[first], edit rng)
-  run.effort += chains.sum(chain => chain.members.size * run.effort_per_set() + 6 * tries_per_chain)
+fn even_out(edit trial: Arrangement, first: Size, second: Size, edit rng: random.Rng) -> Bool {
+  var chains = chains_of(trial, first, second)
+  shift = choose_exchanges(edit chains, trial.room[second] - trial.room[first], edit rng)
+  trial.effort += chains.sum(
+    chain => chain.members.size * trial.effort_per_set() + 6 * tries_per_chain
+  )
 
-  before = excess(run.room[first], run.room[second])
-  after = excess(run.room[first] + shift, run.room[second] - shift)
+  before = excess(trial.room[first], trial.room[second])
+  after = excess(trial.room[first] + shift, trial.room[second] - shift)
   if after > before { return false }
   for chain in chains {
     if not chain.is_exchanged { continue }
     for at in chain.members {
-      run.move(at, if run.division[at] == first { second } else { first })
+      trial.move(at, if trial.division[at] == first { second } else { first })
     }
   }
 
@@ -51,18 +53,18 @@ fn even_out(edit run: Arrangement, first: Size, second: Size, edit rng: random.R
 
 fn excess(first_room: Int, second_room: Int) -> Int { max(-first_room, 0) + max(-second_room, 0) }
 
-fn chains_of(run: Arrangement, first: Size, second: Size) -> List<Chain> {
-  var unchained = copy run.members[first], chains = List<Chain>()
-  unchained.add_all(run.members[second])
+fn chains_of(trial: Arrangement, first: Size, second: Size) -> List<Chain> {
+  var unchained = copy trial.members[first], chains = List<Chain>()
+  unchained.add_all(trial.members[second])
   while unchained.first_from(0) is some(start) {
     unchained.remove(start)
     var chain = Chain { members: [start], shift: 0 }, done = 0
     while done < chain.members.size {
       at = chain.members[done]
       done += 1
-      chain.shift += run.pool[at].reads * if run.division[at] == first { 1 } else { -1 }
-      if not run.clashes[at].has_any(unchained) { continue }
-      var linked = copy run.clashes[at]
+      chain.shift += trial.pool[at].reads * if trial.division[at] == first { 1 } else { -1 }
+      if not trial.clashes[at].has_any(unchained) { continue }
+      var linked = copy trial.clashes[at]
       linked.retain_all(unchained)
       unchained.remove_all(linked)
       chain.members.extend(linked.list())

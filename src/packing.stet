@@ -18,8 +18,8 @@ pub fn return_fewer(
 ) -> Division? {
   placed = pool.size - cost.returned
   if placed == divisions.most_that_fit(pool, machine) { return none }
-  run = pack(pool, clashes, machine)
-  if run.placed > placed { run.division } else { none }
+  trial = pack(pool, clashes, machine)
+  if trial.placed > placed { trial.division } else { none }
 }
 
 // Looks for a division that places the same samples as a plan with this cost, on fewer lanes. It
@@ -38,9 +38,9 @@ pub fn use_fewer_lanes(
   var best: Division? = none, enough = cost.lanes
   var fewest = fewest_lanes(pool, clashes, machine), lanes = fewest
   while fewest < enough {
-    run = pack(pool, clashes, Sequencer { ..machine, lanes })
-    if run.placed == placed {
-      best = run.division
+    trial = pack(pool, clashes, Sequencer { ..machine, lanes })
+    if trial.placed == placed {
+      best = trial.division
       enough = lanes
     } else {
       fewest = lanes + 1
@@ -85,11 +85,11 @@ fn pack(pool: [Sample], clashes: [BitSet], machine: Sequencer) -> Arrangement {
 
   var rng = random.new(0), best = Arrangement(pool, clashes, machine)
   for order in [smallest_first[..], fewest_clashes_first[..], most_clashes_first[..]] {
-    var run = Arrangement(pool, clashes, machine)
-    choose(edit run, order, smallest_first)
-    if run.placed <= best.placed { continue }
-    balance.relieve(edit run, effort, edit rng)
-    if run.placed > best.placed { best = run }
+    var trial = Arrangement(pool, clashes, machine)
+    choose(edit trial, order, smallest_first)
+    if trial.placed <= best.placed { continue }
+    balance.relieve(edit trial, effort, edit rng)
+    if trial.placed > best.placed { best = trial }
     if best.placed == most { return best }
   }
 
@@ -99,16 +99,16 @@ fn pack(pool: [Sample], clashes: [BitSet], machine: Sequencer) -> Arrangement {
 
 // Gives each sample, in order, the first lane where it has no clash, however full that is. Of
 // those, it places the smallest that the run as a whole has room for.
-fn choose(edit run: Arrangement, order: [Size], smallest_first: [Size]) {
-  var lanes = List.filled(run.machine.lanes, BitSet())
+fn choose(edit trial: Arrangement, order: [Size], smallest_first: [Size]) {
+  var lanes = List.filled(trial.machine.lanes, BitSet())
   for at in order {
-    if edit lanes.first_where(members => not members.has_any(run.clashes[at])) is some(members) {
+    if edit lanes.first_where(members => not members.has_any(trial.clashes[at])) is some(members) {
       members.add(at)
     }
   }
 
   for at in smallest_first {
-    if run.pool[at].reads > run.room.sum() { break }
-    run.move(at, lanes.find_where(members => members.has(at)))
+    if trial.pool[at].reads > trial.room.sum() { break }
+    trial.move(at, lanes.find_where(members => members.has(at)))
   }
 }

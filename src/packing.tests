@@ -3,7 +3,7 @@ import ./helpers { machine_with, one_tag }
 import ./tags
 
 // `first_fit` would make a bad division safe, and so hide the mistake as a poor plan.
-test "a packed run has no clash and no overfull lane, and its counts are right" (seed: u32) {
+test "packing leaves no clash and no overfull lane, and its counts are right" (seed: u32) {
   var rng = random.new(seed)
   settings = one_tag(4, rng.below(2))
   machine = machine_with(1 + rng.below(5), 100)
@@ -15,11 +15,11 @@ test "a packed run has no clash and no overfull lane, and its counts are right" 
   })
 
   clashes = clash_graph.of(pool, settings)
-  run = pack(pool, clashes, machine)
-  expect run.placed == run.division.count(lane => lane is not none)
+  trial = pack(pool, clashes, machine)
+  expect trial.placed == trial.division.count(lane => lane is not none)
   for lane in 0..machine.lanes {
-    members = List.filled_by(pool.size, at => at).filter(at => run.division[at] == lane)
-    expect 0 <= run.room[lane] == 100 - members.sum(at => pool[at].reads)
+    members = List.filled_by(pool.size, at => at).filter(at => trial.division[at] == lane)
+    expect 0 <= trial.room[lane] == 100 - members.sum(at => pool[at].reads)
     expect not members.any(at => members.any(other => clashes[at].has(other)))
   }
 }

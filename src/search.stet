@@ -11,15 +11,19 @@ const backtracking_effort = 1_000_000
 // That's enough to try every division of this many samples.
 pub const max_exhaustive_size = 10
 
+// This keeps a division much as an `Arrangement` does, but is laid out for its own inner loops.
+// They look through all the lanes for one sample, so the blockers have a row for each sample, and
+// only the waiting samples' rows are kept up to date. With an `Arrangement` in its place, reviews
+// for 64 lanes took about twice as long.
 type Search {
   pool: [Sample],
   clashes: [BitSet],
   machine: Sequencer,
-  clash_counts: List<Size>,  // for each sample, how many in the pool it clashes with
-  waiting: List<Size>,       // the samples that aren't decided yet
   division: Division,
-  loads: List<Int>,           // for each lane, the reads that are taken
-  blockers: List<List<Int>>,  // for each waiting sample and lane, how many members it clashes with
+  room: List<Int>,                      // the reads that each lane has left
+  blockers_by_sample: List<List<Int>>,  // how many of each lane's members a sample clashes with
+  clash_counts: List<Size>,             // how many in the pool each sample clashes with
+  waiting: List<Size>,                  // the samples that aren't decided yet
   effort_left: Int,
   cost_to_beat: Cost,
   best: Division? = none,
@@ -36,11 +40,11 @@ pub fn improve(
     pool,
     clashes,
     machine,
+    division: List.filled(pool.size, none),
+    room: List.filled(machine.lanes, Int(machine.lane_capacity)),
+    blockers_by_sample: List.filled(pool.size, List.filled(machine.lanes, 0)),
     clash_counts: clashes.map(others => others.count()),
     waiting: List.filled_by(pool.size, at => at),
-    division: List.filled(pool.size, none),
-    loads: List.filled(machine.lanes, 0),
-    blockers: List.filled(pool.size, List.filled(machine.lanes, 0)),
     effort_left: pool.size * (pool.size + 1) / 2 + backtracking_effort,
     cost_to_beat,
   }
@@ -79,10 +83,6 @@ fn Search.explore(edit self, cost: Cost) {
 
 fn Search.is_worth_trying(self, cost: Cost) -> Bool { cost < @cost_to_beat and @effort_left > 0 }
 
-fn Search.fits(self, at: Size, lane: Size) -> Bool {
-  @blockers[at][lane] == 0 and @loads[lane] + @pool[at].reads <= @machine.lane_capacity
-}
-
 // The hardest sample goes first: the one with the fewest lanes left, and then the most clashes, the
 // most reads and the earliest place in the pool.
 fn Search.ease_of_placing(self, at: Size, lanes_used: Size) -> (Int, Int, Int, Int) {
@@ -91,10 +91,14 @@ fn Search.ease_of_placing(self, at: Size, lanes_used: Size) -> (Int, Int, Int, I
   (choices, -@clash_counts[at], -@pool[at].reads, at)
 }
 
+fn Search.fits(self, at: Size, lane: Size) -> Bool {
+  @blockers_by_sample[at][lane] == 0 and @pool[at].reads <= @room[lane]
+}
+
 // Updates a lane's counts as a sample joins it, with a `change` of 1, or leaves it, with -1.
 fn Search.count_member(edit self, at: Size, lane: Size, change: Int) {
-  @loads[lane] += change * @pool[at].reads
+  @room[lane] -= change * @pool[at].reads
   for other in @waiting {
-    if @clashes[at].has(other) { @blockers[other][lane] += change }
+    if @clashes[at].has(other) { @blockers_by_sample[other][lane] += change }
   }
 }
