@@ -2,6 +2,7 @@
 // known by its position in the pool.
 import bitset { BitSet }
 import ./divisions { Division }
+import ./efforts
 import ./samples { Sample }
 import ./sequencer { Sequencer }
 
@@ -20,8 +21,7 @@ pub type Arrangement {
   pub readonly room: List<Int>,
   pub readonly blockers_by_lane: List<List<i16>>,
 
-  // The work done so far, roughly in samples looked at. Unlike a time limit, a limit on this gives
-  // a pool the same plan every time.
+  // The work done so far. efforts.stet says how it's counted, and why plans depend on it.
   pub effort: Int = 0,
 }
 
@@ -62,8 +62,5 @@ fn Arrangement.count_member(edit self, at: Size, lane: Size, change: i16) {
   @room[lane] -= change * @pool[at].reads
   edit counts = @blockers_by_lane[lane]
   for other in @clashes[at].iter() { counts[other] += change }
-  @effort += @clashes[at].count() + @effort_per_set()
+  @effort += @clashes[at].count() + efforts.per_set(@pool.size)
 }
-
-// What it takes to go through a set of samples, apart from its members.
-pub fn Arrangement.effort_per_set(self) -> Int { 16 + @pool.size / 64 }

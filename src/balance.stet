@@ -1,22 +1,25 @@
 // Brings lanes within capacity, by exchanging samples between two of them at a time.
 import random
 import ./arrangements { Arrangement }
+import ./efforts
 
+// More tries even out two lanes better, but leave less effort for other pairs. Changing this
+// changes plans.
 const tries_per_chain = 8
 
 // Samples of two lanes that are linked by clashes, and so can only change lanes all together.
 // `shift` is how many reads that would take from the first lane to the second.
 type Chain { members: List<Size>, shift: Int, is_exchanged: Bool = false }
 
-// Whenever an eighth of the effort goes by with no gain, and once it's all spent, it takes an
-// overfull lane's largest sample out instead.
+// Whenever it stalls, and once the effort is all spent, it takes an overfull lane's largest sample
+// out instead.
 pub fn relieve(edit trial: Arrangement, effort: Int, edit rng: random.Rng) {
   lanes = List.filled_by(trial.machine.lanes, lane => lane)
   end = trial.effort + effort
   var last_gain = trial.effort
   while rng.choice(lanes.filter(lane => trial.room[lane] < 0)) is some(overfull) {
     trial.effort += lanes.size
-    if lanes.size == 1 or trial.effort >= min(end, last_gain + effort / 8) {
+    if lanes.size == 1 or trial.effort >= min(end, last_gain + efforts.for_stalling(effort)) {
       largest = trial.members[overfull].list().max_by(at => (trial.pool[at].reads, at))
       trial.move(largest else panic("an overfull lane has a member"), none)
       last_gain = trial.effort
@@ -34,9 +37,8 @@ pub fn relieve(edit trial: Arrangement, effort: Int, edit rng: random.Rng) {
 fn even_out(edit trial: Arrangement, first: Size, second: Size, edit rng: random.Rng) -> Bool {
   var chains = chains_of(trial, first, second)
   shift = choose_exchanges(edit chains, trial.room[second] - trial.room[first], edit rng)
-  trial.effort += chains.sum(
-    chain => chain.members.size * trial.effort_per_set() + 6 * tries_per_chain
-  )
+  trial.effort += chains.sum(chain => chain.members.size) * efforts.per_set(trial.pool.size)
+  trial.effort += chains.size * tries_per_chain * efforts.per_exchange_try
 
   before = excess(trial.room[first], trial.room[second])
   after = excess(trial.room[first] + shift, trial.room[second] - shift)

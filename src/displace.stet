@@ -1,6 +1,7 @@
 // Places more samples, by letting a returned one displace those that are in its way.
 import random
 import ./arrangements { Arrangement }
+import ./efforts
 
 // Stops once `enough` are placed, or the effort is spent. No lane may be over capacity, and
 // `smallest_first` has the samples that an empty lane could take.
@@ -61,7 +62,7 @@ fn try_in_lane(
 // Lists those that it took out, smallest first.
 fn make_way(edit trial: Arrangement, at: Size, lane: Size, edit rng: random.Rng) -> List<Size> {
   var members = trial.members[lane].list()
-  trial.effort += members.size + 4 * trial.effort_per_set()
+  trial.effort += members.size + efforts.per_displacement(trial.pool.size)
   var displaced = members.filter(member => trial.clashes[at].has(member))
   for member in displaced { trial.move(member, none) }
   while trial.room[lane] < trial.pool[at].reads {
@@ -77,7 +78,7 @@ fn make_way(edit trial: Arrangement, at: Size, lane: Size, edit rng: random.Rng)
 // Gives a lane each of these samples that's returned and fits, and lists them.
 fn fill(edit trial: Arrangement, lane: Size, smallest_first: [Size]) -> List<Size> {
   var added = List<Size>()
-  trial.effort += 4
+  trial.effort += efforts.per_fill
   for at in smallest_first {
     if trial.pool[at].reads > trial.room[lane] { break }  // The rest are larger.
     trial.effort += 1

@@ -6,6 +6,7 @@ import ./arrangements { Arrangement }
 import ./balance
 import ./displace
 import ./divisions { Cost, Division }
+import ./efforts
 import ./samples { Sample }
 import ./sequencer { Sequencer }
 
@@ -70,7 +71,7 @@ fn placeable(pool: [Sample], machine: Sequencer) -> List<Size> {
 
 // Places as many samples as it can.
 fn pack(pool: [Sample], clashes: [BitSet], machine: Sequencer) -> Arrangement {
-  effort = 1_000_000 + 2000 * pool.size  // for each stage
+  effort = efforts.for_packing_step(pool.size)
   most = divisions.most_that_fit(pool, machine)
   counts = clashes.map(others => others.count())
 

@@ -8,11 +8,13 @@
 //   search, spread and packing  each propose divisions, for one of the stages
 //   balance and displace        are the steps by which packing mends and improves its division
 //   arrangements                holds the division that those three work on
+//   efforts                     limits how long search and packing go on
 //   divisions and clash_graph   have the terms and the facts that the stages share
 //
 // `divide_again` has one more candidate, which isn't an order: the last plan's lanes, filled up.
 import ./clash_graph
 import ./divisions { Cost, Division }
+import ./efforts
 import ./packing
 import ./plans { Plan, first_fit }
 import ./remnants { Remnant }
@@ -53,7 +55,7 @@ pub fn divide(pool: [Sample], settings: Settings, machine: Sequencer) -> Plan {
 
   // 5. In a larger pool, the search only had the effort to reconsider its last few choices, so an
   // early one stood however many samples it shut out. Packing chooses for the whole run at once.
-  if pool.size > search.max_exhaustive_size {
+  if pool.size > efforts.max_exhaustive_size {
     try_division(edit best, pool, packing.return_fewer(pool, clashes, machine, cost_of(best)))
     try_division(edit best, pool, packing.use_fewer_lanes(pool, clashes, machine, cost_of(best)))
   }

@@ -1,15 +1,9 @@
 // Proposes a division by a branch-and-bound search, which decides the hardest sample first.
 import bitset { BitSet }
 import ./divisions { Cost, Division }
+import ./efforts
 import ./samples { Sample }
 import ./sequencer { Sequencer }
-
-// The effort to spend beyond one pass through the pool, counted in samples looked at. Unlike a time
-// limit, it gives a pool the same plan every time.
-const backtracking_effort = 1_000_000
-
-// That's enough to try every division of this many samples.
-pub const max_exhaustive_size = 10
 
 // This keeps a division much as an `Arrangement` does, but is laid out for its own inner loops.
 // They look through all the lanes for one sample, so the blockers have a row for each sample, and
@@ -45,7 +39,7 @@ pub fn improve(
     blockers_by_sample: List.filled(pool.size, List.filled(machine.lanes, 0)),
     clash_counts: clashes.map(others => others.count()),
     waiting: List.filled_by(pool.size, at => at),
-    effort_left: pool.size * (pool.size + 1) / 2 + backtracking_effort,
+    effort_left: efforts.for_search(pool.size),
     cost_to_beat,
   }
 

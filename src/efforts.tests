@@ -8,5 +8,5 @@ fn effort_to_try_everything(waiting: Int, lanes_used: Int) -> Int {
 }
 
 test "the effort is enough for every division of ten samples, on any number of lanes" {
-  expect effort_to_try_everything(max_exhaustive_size, 0) < backtracking_effort
+  expect effort_to_try_everything(max_exhaustive_size, 0) < for_backtracking
 }
