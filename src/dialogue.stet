@@ -65,8 +65,8 @@ pub fn Dialogue.answer(edit self, command: Command) -> Text {
   // REVIEW, and only APPROVE approves it.
   claim if succeeds {
     match (command, old @stage()) {
-      _ if @settings() != old @settings() or @pool() != old @pool() => @stage() is :submitting
-      (:review, :submitting) => @stage() is :reviewed(_)
+      _ if @settings() != old @settings() or @pool() != old @pool() => @stage() is :submitting(_)
+      (:review, :submitting(_)) => @stage() is :reviewed(_)
       (:approve, :reviewed(plan)) => identical(@stage(), :approved(plan))
       (_, stage) => identical(@stage(), stage)
     }
@@ -201,7 +201,7 @@ spec fn Dialogue.pool(self) -> [Sample] {
   if @submission is some(submission) { submission.pool } else { [] }
 }
 
-spec fn Dialogue.stage(self) -> Stage { @submission?.stage else :submitting }
+spec fn Dialogue.stage(self) -> Stage { @submission?.stage else :submitting(none) }
 
 spec fn Dialogue.last_lanes(self) -> [Lane] {
   if @submission is some(submission) { submission.last_lanes() } else { [] }
@@ -223,7 +223,7 @@ spec fn Dialogue.accepts(self, command: Command) -> Bool {
       @submission is not none and @pool().size < max_samples and not @has_sample(sample.name)
     :remove(name) | :check(some(name)) => @has_sample(name)
     :check(none) | :review => @submission is not none
-    :approve => @stage() is not :submitting
+    :approve => @stage() is not :submitting(_)
     :sheet(:agreed) => @stage() is :approved(_)
     :sheet(:even) => @stage() is :approved(plan) and keeps_rows_apart(plan, :even)
     :quit => true

@@ -18,7 +18,9 @@ pub spec fn Remnant.is_for(self, pool: [Sample], settings: Settings, machine: Se
     }
 }
 
-pub fn Remnant.new(plan: Plan) -> Remnant { Remnant { lanes: plan.lanes, unplaced: plan.returned } }
+pub fn Remnant.new(take plan: Plan) -> Remnant {
+  Remnant { lanes: plan.lanes, unplaced: plan.returned }
+}
 
 pub fn Remnant.add(edit self, sample: Sample) { @unplaced.push(sample) }
 

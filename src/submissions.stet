@@ -9,18 +9,18 @@ import ./sequencer { Sequencer, Settings }
 
 pub const max_samples = 4096
 
-pub type Stage = submitting | reviewed(Plan) | approved(Plan)
+// The last plan is kept here alone. Once a change of samples has canceled it, `submitting` has what
+// remains of it, which the next review has to match.
+pub type Stage = submitting(Remnant?) | reviewed(Plan) | approved(Plan)
+
+type Change = new_settings | added(Sample) | removed(Sample)
 
 pub type Submission {
   pub readonly machine: Sequencer,
   pub readonly settings: Settings,
   pub readonly pool: List<Sample> = [],
-  pub readonly stage: Stage = :submitting,
-  pub readonly remnant: Remnant? = none,  // of a plan that was canceled by a change of samples
+  pub readonly stage: Stage = :submitting(none),
 }
-  claim if @remnant is some(remnant) {
-    @stage is :submitting and remnant.is_for(@pool, @settings, @machine)
-  }
   claim @pool.size <= max_samples
   // A name on a sheet stands for just one sample.
   claim every i, first in @pool {
@@ -30,13 +30,15 @@ pub type Submission {
   claim if @stage is :reviewed(plan) | :approved(plan) {
     plan.machine == @machine and plan.settings == @settings and plan.accounts_for(@pool)
   }
+  // So is what remains of one.
+  claim if @stage is :submitting(some(remnant)) { remnant.is_for(@pool, @settings, @machine) }
   // Samples that can all share one lane aren't split.
   claim if @stage is :reviewed(plan) | :approved(plan) {
     if plans.can_share_a_lane(@pool, @settings, @machine) { plan.lanes[0].members == @pool }
   }
   // Any change cancels the review and the approval.
   claim every method {
-    if @settings != old @settings or @pool != old @pool { @stage is :submitting }
+    if @settings != old @settings or @pool != old @pool { @stage is :submitting(_) }
   }
   // Nothing else brings an approval back, not even undoing the change.
   claim every method except [approve] {
@@ -45,8 +47,11 @@ pub type Submission {
 
 // What remains of the last plan's lanes. There are none until a review under these settings.
 pub spec fn Submission.last_lanes(self) -> [Lane] {
-  if @stage is :reviewed(plan) | :approved(plan) { return plan.lanes }
-  if @remnant is some(remnant) { remnant.lanes } else { [] }
+  match @stage {
+    :submitting(none) => []
+    :submitting(some(remnant)) => remnant.lanes
+    :reviewed(plan) | :approved(plan) => plan.lanes
+  }
 }
 
 pub fn Submission.new(machine: Sequencer, settings: Settings) -> Submission {
@@ -62,8 +67,7 @@ pub fn Submission.agree(edit self, settings: Settings) {
 
   if settings == @settings { return }
   @settings = settings
-  @stage = :submitting
-  @remnant = none
+  @stage.cancel_plan(:new_settings)
 }
 
 pub fn Submission.add(edit self, take sample: Sample) {
@@ -74,8 +78,7 @@ pub fn Submission.add(edit self, take sample: Sample) {
 
   if @pool.any(other => other.name == sample.name) { fail Refusal.duplicate_name }
   if @pool.size >= max_samples { fail Refusal.too_many_samples }
-  @cancel_plan()
-  if edit @remnant is some(remnant) { remnant.add(sample) }
+  @stage.cancel_plan(:added(sample))
   @pool.push(sample)
 }
 
@@ -83,43 +86,58 @@ pub fn Submission.remove(edit self, name: Str) {
   claim every sample in old @pool { @pool.has(sample) == (sample.name != name) }
   claim if succeeds { lanes.lose_only(name, old @last_lanes(), @last_lanes()) }
 
-  at = @position_of(name)
-  @cancel_plan()
-  sample = @pool.remove(at)
-  if edit @remnant is some(remnant) { remnant.remove(sample) }
+  sample = @pool.remove(@position_of(name))
+  @stage.cancel_plan(:removed(sample))
 }
 
-// The plan can no longer be approved, but the next review has to match what remains of it.
-fn Submission.cancel_plan(edit self) {
-  if @stage is :reviewed(plan) | :approved(plan) { @remnant = Remnant(plan) }
-  @stage = :submitting
+// After any change, the last plan can't be approved. What remains of it follows the samples, until
+// the settings change.
+fn Stage.cancel_plan(edit self, change: Change) {
+  var remnant = match take replace(edit self, :submitting(none)) {
+    :submitting(none) => return
+    :submitting(some(earlier)) => earlier
+    :reviewed(plan) | :approved(plan) => Remnant(plan)
+  }
+
+  match change {
+    :new_settings => return
+    :added(sample) => remnant.add(sample)
+    :removed(sample) => remnant.remove(sample)
+  }
+
+  self = :submitting(remnant)
 }
 
 // Returns this submission with a plan. It doesn't edit in place, so that it can run on another
 // core.
 pub fn Submission.reviewed(self) -> Submission {
   claim result.settings == @settings and result.pool == @pool
-  claim if @stage is :submitting { result.stage is :reviewed(_) } else { identical(result, self) }
-  claim if result.stage is :reviewed(plan) | :approved(plan) { plan.does_as_well_as(@last_lanes()) }
-
-  if @stage is not :submitting { return self }
-  plan = match @remnant {
-    some(remnant) => planner.divide_again(@pool, @settings, @machine, remnant)
-    none => planner.divide(@pool, @settings, @machine)
+  claim if @stage is :submitting(_) {
+    result.stage is :reviewed(_)
+  } else {
+    identical(result, self)
   }
 
-  Submission { ..self, stage: :reviewed(plan), remnant: none }
+  claim if result.stage is :reviewed(plan) | :approved(plan) { plan.does_as_well_as(@last_lanes()) }
+
+  plan = match @stage {
+    :submitting(none) => planner.divide(@pool, @settings, @machine)
+    :submitting(some(remnant)) => planner.divide_again(@pool, @settings, @machine, remnant)
+    :reviewed(_) | :approved(_) => return self
+  }
+
+  Submission { ..self, stage: :reviewed(plan) }
 }
 
 pub fn Submission.approve(edit self) {
   // What's approved is the plan that was reviewed.
   claim match old @stage {
-    :submitting => fails and @stage is :submitting
+    :submitting(_) => fails and @stage is :submitting(_)
     :reviewed(plan) | :approved(plan) => succeeds and identical(@stage, :approved(plan))
   }
 
   match @stage {
-    :submitting => fail Refusal.not_reviewed
+    :submitting(_) => fail Refusal.not_reviewed
     :reviewed(plan) => @stage = :approved(plan)
     :approved(_) => {}
   }
