@@ -23,10 +23,13 @@ pub spec fn Plan.appearances(self, sample: Sample) -> Int {
 
 pub spec fn Plan.sample_count(self) -> Int { count_placed(@lanes) + @returned.size }
 
-// Each sample of the pool is in one lane or returned, and there are no others.
-pub spec fn Plan.accounts_for(self, pool: [Sample]) -> Bool {
-  @sample_count() == pool.size
-    and every sample: Sample { @appearances(sample) == pool.count_of(sample) }
+pub spec fn Plan.accounts_for(self, pool: [Sample]) -> Bool { account_for(@lanes, @returned, pool) }
+
+// Each sample of the pool is in one lane or is unplaced, and there are no others.
+pub spec fn account_for(lanes: [Lane], unplaced: [Sample], pool: [Sample]) -> Bool {
+  count_placed(lanes) + unplaced.size == pool.size and every sample: Sample {
+    count_in(lanes, sample) + unplaced.count_of(sample) == pool.count_of(sample)
+  }
 }
 
 pub spec fn count_placed(lanes: [Lane]) -> Int { lanes.sum(lane => lane.members.size) }
@@ -61,17 +64,7 @@ pub fn first_fit(pool: [Sample], settings: Settings, machine: Sequencer) -> Plan
   claim if can_share_a_lane(pool, settings, machine) { result.lanes[0].members == pool }
 
   empty_lanes = List.filled(machine.lanes, Lane(settings, machine.lane_capacity))
-  var plan = Plan { machine, settings, lanes: empty_lanes }
-  for at, sample in pool {
-    invariant plan.accounts_for(pool[..at])
-    invariant if can_share_a_lane(pool[..at], settings, machine) {
-      plan.lanes[0].members == pool[..at]
-    }
-
-    plan.place(sample)
-  }
-
-  plan
+  fill_up(empty_lanes, pool, settings, machine)
 }
 
 // Keeps the samples that these lanes have, and puts each of the others in the first lane that can
@@ -85,12 +78,20 @@ pub fn fill_up(lanes: [Lane], others: [Sample], settings: Settings, machine: Seq
   }
 
   claim result.does_as_well_as(lanes)
+  spec is_fresh = every lane in lanes { lane.members.is_empty() }
+  claim if is_fresh and can_share_a_lane(others, settings, machine) {
+    result.lanes[0].members == others
+  }
 
   // A sheet's lanes are numbered with no gaps.
   var plan = Plan { machine, settings, lanes: lanes.sorted_by(lane => lane.members.is_empty()) }
   for at, sample in others {
     invariant every other: Sample {
       plan.appearances(other) == count_in(lanes, other) + others[..at].count_of(other)
+    }
+
+    invariant if is_fresh and can_share_a_lane(others[..at], settings, machine) {
+      plan.lanes[0].members == others[..at]
     }
 
     plan.place(sample)

@@ -11,11 +11,7 @@ pub type Remnant {
 
 // Its lanes are still good under these settings, and it has just the pool's samples.
 pub spec fn Remnant.is_for(self, pool: [Sample], settings: Settings, machine: Sequencer) -> Bool {
-  plans.are_lanes_of(@lanes, settings, machine)
-    and plans.count_placed(@lanes) + @unplaced.size == pool.size
-    and every sample: Sample {
-      plans.count_in(@lanes, sample) + @unplaced.count_of(sample) == pool.count_of(sample)
-    }
+  plans.are_lanes_of(@lanes, settings, machine) and plans.account_for(@lanes, @unplaced, pool)
 }
 
 pub fn Remnant.new(take plan: Plan) -> Remnant {
