@@ -1,9 +1,8 @@
-import ./helpers { machine_with, pool_of, two_tags }
+import ./helpers { machine_with, pool_of, sample_of, two_tags }
 
 // Whether an even cut confuses any of these, which share a lane at the agreed lengths.
 fn is_confused(tag_words: Str) -> Bool {
-  lines = tag_words.words().map(word => "{word.replace("+", "-")} {word} 1")
-  pool = pool_of(lines.map(line => line[..]))
+  pool = tag_words.words().map(word => sample_of(word.replace("+", "-"), word, 1))
   plan = plans.first_fit(pool, two_tags(8, 1, 4, 0), machine_with(1, 10))
   expect plan.returned.is_empty()
   find_clash(plan) is not none

@@ -1,6 +1,7 @@
 // Holds random dialogues, and judges each reply's text.
 import random
 import tasks
+import /test/support/kit { nth_tag }
 import ./helpers
 import ./judge { Entry, Judge }
 
@@ -152,9 +153,9 @@ fn Scientist.expect_final(self, sheet: Str) {
   expect @draft == sheet.replace("final", "draft")
 }
 
-fn draw_tag(edit rng: random.Rng) -> Text {
+fn draw_short_tag(edit rng: random.Rng) -> Text {
   length = 1 + rng.below(6)
-  judge.spelling(rng.below(4.pow(length)), length)
+  nth_tag(rng.below(4.pow(length)), length)
 }
 
 // Returns all that the server said.
@@ -170,8 +171,13 @@ fn hold_dialogue(seed: u32, has_second_tags: Bool) -> Text {
       0 => scientist.negotiate(3 + rng.below(2), rng.below(2), pair2)
       1 => scientist.negotiate(1 + rng.below(5), rng.below(3), pair2)
       2..=4 => {
-        tag = draw_tag(edit rng)
-        tag2: Text = if has_second_tags and rng.below(4) > 0 { draw_tag(edit rng) } else { "" }
+        tag = draw_short_tag(edit rng)
+        tag2: Text = if has_second_tags and rng.below(4) > 0 {
+          draw_short_tag(edit rng)
+        } else {
+          ""
+        }
+
         scientist.add(Entry { name, tag, tag2, reads: 1 + rng.below(1 + rng.below(12)) })
       }
       5 => scientist.remove(name)
@@ -219,8 +225,8 @@ fn cut_a_crowded_pool(seed: u32) -> (Text, Text) {
   pair2: (Int, Int)? = if rng.below(3) > 0 { (3 + rng.below(2), rng.below(2)) } else { none }
   scientist.negotiate(4, rng.below(2), pair2)
   for name in names {
-    tag = draw_tag(edit rng)
-    tag2: Text = if rng.below(4) > 0 { draw_tag(edit rng) } else { "" }
+    tag = draw_short_tag(edit rng)
+    tag2: Text = if rng.below(4) > 0 { draw_short_tag(edit rng) } else { "" }
     scientist.add(Entry { name, tag, tag2, reads: 1 + rng.below(3) })
   }
 
@@ -264,7 +270,7 @@ fn merit_of(lanes: [List<Text>]) -> (Int, Int) {
 }
 
 fn draw_addition(edit rng: random.Rng, name: Str) -> Text {
-  "ADD {name} {judge.spelling(rng.below(65_536), 8)} {1 + rng.below(100)}"
+  "ADD {name} {nth_tag(rng.below(65_536), 8)} {1 + rng.below(100)}"
 }
 
 // Changes and reviews a pool with too many clashes for the search to find its best plan. Returns

@@ -1,5 +1,6 @@
 // Judges a reply's text by the words of SPEC.md and README.md. It shares no code with the server,
 // and decides whether tags can be confused by trying every possible read.
+import /test/support/kit
 
 // `tag2` is empty for a sample that has only one tag.
 pub data Entry { name: Text, tag: Text, tag2: Text, reads: Int }
@@ -15,13 +16,7 @@ pub data Judge {
   entries: List<Entry> = [],
 }
 
-pub fn spelling(number: Int, length: Int) -> Text {
-  number.to_radix(4, length).replace("0", "A").replace("1", "C").replace("2", "G").replace("3", "T")
-}
-
-const reads_by_length: List<List<Text>> = List.filled_by(5, length => {
-  List.filled_by(4.pow(length), number => spelling(number, length))
-})
+const reads_by_length: List<List<Text>> = List.filled_by(5, length => kit.all_tags(length))
 
 fn unequal_letters(first: Str, second: Str) -> Int {
   var count = 0

@@ -1,7 +1,7 @@
 // These tests run the real main on a simulated network and clock.
 import tasks
 import server/scenarios { checkpoint, send_sigterm, wait, write_bytes }
-import ./judge
+import /test/support/kit { nth_tag }
 
 const greeting = "OK ready lanes=2 lane-capacity=100 max-tag-length=12\n"
 
@@ -614,7 +614,7 @@ test "each pair of numbers is negotiated by itself, and a refusal changes neithe
 // Eight letters. Numbers below 64 give tags that differ in at least three places.
 fn kit_tag(number: Size) -> Text {
   digit_sum = number / 16 + number / 4 % 4 + number % 4
-  (judge.spelling(number, 3) + judge.spelling(digit_sum % 4, 1)).repeat(2)
+  (nth_tag(number, 3) + nth_tag(digit_sum % 4, 1)).repeat(2)
 }
 
 test "a plate of 24 by 16 tags takes one lane, if both are read" with scenarios {
@@ -629,15 +629,16 @@ test "a plate of 24 by 16 tags takes one lane, if both are read" with scenarios 
 
 // ## How good a plan is
 
-fn nth_tag(number: Int) -> Text { judge.spelling(number, 8) }
-
 // A plate has what follows the name in each of its samples' ADD lines.
 fn one_tag_plate(size: Size, reads: Int) -> List<Text> {
-  List.filled_by(size, at => "{nth_tag(at)} {reads}")
+  List.filled_by(size, at => "{nth_tag(at, 8)} {reads}")
 }
 
 fn two_tag_plate(rows: Size, columns: Size) -> List<Text> {
-  List.filled_by(rows * columns, at => "{nth_tag(at / columns)}+{nth_tag(at % columns)} 1000000")
+  List.filled_by(
+    rows * columns,
+    at => "{nth_tag(at / columns, 8)}+{nth_tag(at % columns, 8)} 1000000",
+  )
 }
 
 // Submits the plates on a new connection, as the samples s0, s1 and so on, and returns the draft.
@@ -657,7 +658,7 @@ fn expect_totals_in_both_orders(options: Str, numbers: Str, plates: [List<Text>]
 
 test "a one-tag sample is returned in place of the 1,536 that it clashes with" with scenarios {
   single: List<Text> = ["ACGTACGT 100000"]
-  plate = List.filled_by(1536, at => "ACGTACGT+{nth_tag(at)} 100000")
+  plate = List.filled_by(1536, at => "ACGTACGT+{nth_tag(at, 8)} 100000")
   (plates, name) = each(([single, plate], "s0"), ([plate, single], "s1536"))
   with_options("--lanes 1", () => {
     draft = review_plates("ann", "8 0 8 0", plates)
@@ -693,7 +694,7 @@ test "plates of one kit that overfill a run lose only what they must" with scena
 test "four plates with unequal reads take four lanes, though the machine has more" with scenarios {
   is_by_plate = each(false, true)
   pool = List.filled_by(384, at => {
-    "{nth_tag(if is_by_plate { at % 96 } else { at / 4 })} {20_000 * (1 + at * at % 397)}"
+    "{nth_tag(if is_by_plate { at % 96 } else { at / 4 }, 8)} {20_000 * (1 + at * at % 397)}"
   })
 
   with_options(each("--lanes 4", ""), () => {
@@ -705,7 +706,7 @@ test "four plates with unequal reads take four lanes, though the machine has mor
 
 // Reviews 192 samples with many clashes. Returns the names of the placed and the returned ones.
 fn review_a_crowded_pool(connection: Str) -> (List<Text>, List<Text>) {
-  pool = List.filled_by(192, at => "{nth_tag(1009 * at % 65_536)} 100000")
+  pool = List.filled_by(192, at => "{nth_tag(1009 * at % 65_536, 8)} 100000")
   draft = review_plates(connection, "8 2", [pool])
   expect draft.contains("\nOK draft lanes=8 ")
   names = List.filled_by(192, at => "s{at}")
@@ -994,7 +995,7 @@ test "the largest submission can be sent whole before any reply is read" with sc
 
 // Submits and approves a pool that takes one lane.
 fn whole_submission(size: Size) -> Text {
-  additions = List.filled_by(size, at => "ADD sample_{at} {judge.spelling(at, 8)} 1000\n")
+  additions = List.filled_by(size, at => "ADD sample_{at} {nth_tag(at, 8)} 1000\n")
   "SETTINGS 8 0\n{additions.join("")}REVIEW\nAPPROVE\n"
 }
 

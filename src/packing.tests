@@ -1,19 +1,14 @@
 import ./clash_graph
-import ./helpers { machine_with, one_tag }
-import ./tags
+import ./helpers { draw_pool, machine_with, one_tag }
 
 // `first_fit` would make a bad division safe, and so hide the mistake as a poor plan.
 test "packing leaves no clash and no overfull lane, and its counts are right" (seed: u32) {
   var rng = random.new(seed)
   settings = one_tag(4, rng.below(2))
   machine = machine_with(1 + rng.below(5), 100)
-  largest = 1 + rng.below(120)
-  pool = List.filled_by(rng.below(30), i => Sample {
-    name: "s{i}",
-    tag: List.filled_by(2 + rng.below(3), _ => tags.Base.all[rng.below(4)]),
-    reads: 1 + rng.below(largest),
-  })
-
+  max_reads = 1 + rng.below(120)
+  size = rng.below(30)
+  pool = draw_pool(edit rng, size, [2, 3, 4], max_reads)
   clashes = clash_graph.of(pool, settings)
   trial = pack(pool, clashes, machine)
   expect trial.placed == trial.division.count(lane => lane is not none)

@@ -1,6 +1,6 @@
 import random
-import ./helpers { layout, machine_with, one_tag, pool_of, two_tags }
-import ./judge
+import /test/support/kit { draw_tag, nth_tag }
+import ./helpers { draw_pool, layout, machine_with, one_tag, pool_of, sample_of, tag_of, two_tags }
 import ./tags
 
 const one_misread = one_tag(4, 1)
@@ -20,12 +20,7 @@ test "a chain of clashes takes two lanes, where the submitted order would take t
 test "a chain of 48 clashing tags takes two lanes, in whatever order it's submitted" {
   // Each tag differs from the one before it in two letters.
   letters = ["A", "C", "G", "T"].map(letter => letter.repeat(32)).join("")
-  var pool = List.filled_by(48, i => Sample {
-    name: "s{i}",
-    tag: tags.parse(letters[2 * i..2 * i + 32]) else panic("not a tag"),
-    reads: 1 + i % 7,
-  })
-
+  var pool = List.filled_by(48, i => sample_of("s{i}", letters[2 * i..2 * i + 32], 1 + i % 7))
   var rng = random.new(each(0..4))
   rng.shuffle(edit pool)
   plan = divide(pool, one_tag(32, 1), machine_with(8, 1000))
@@ -86,15 +81,6 @@ fn least_cost(pool: [Sample], machine: Sequencer) -> (Int, Int) {
   least
 }
 
-// With fewer `letters` to choose from, more of the tags clash.
-fn small_pool(edit rng: random.Rng, size: Size, letters: Int) -> List<Sample> {
-  List.filled_by(size, i => Sample {
-    name: "s{i}",
-    tag: List.filled_by(4, _ => tags.Base.all[rng.below(letters)]),
-    reads: 1 + rng.below(9),
-  })
-}
-
 fn expect_best_plan(pool: [Sample], machine: Sequencer, settings: Settings = one_misread) {
   plan = divide(pool, settings, machine)
   expect (plan.returned.size, plan.lanes_used()) == least_cost(pool, machine)
@@ -103,7 +89,7 @@ fn expect_best_plan(pool: [Sample], machine: Sequencer, settings: Settings = one
 test "a pool of up to ten gets the best plan that there is" {
   var rng = random.new(1)
   for round in 0..550 {
-    pool = small_pool(edit rng, round % 11, 4)
+    pool = draw_pool(edit rng, round % 11, tag_lengths: [4], max_reads: 9)
     expect_best_plan(pool, machine_with(1 + rng.below(4), 6 + rng.below(20)))
   }
 }
@@ -112,7 +98,7 @@ test "ten samples get the best plan on a machine with many lanes too" {
   lanes = each(5, 6, 7, 8, 9, 10, 64)
   var rng = random.new(lanes)
   for round in 0..40 {
-    pool = small_pool(edit rng, 10, 1 + round % 4)
+    pool = draw_pool(edit rng, 10, tag_lengths: [4], max_reads: 9, letters: 1 + round % 4)
     expect_best_plan(pool, machine_with(lanes, 6 + rng.below(10)))
   }
 }
@@ -121,11 +107,10 @@ test "up to ten samples get the best plan when both tags are read, though some h
   lanes = each(1, 2, 3, 4, 8, 64)
   var rng = random.new(lanes)
   for round in 0..66 {
-    var pool = small_pool(edit rng, round % 11, 1 + round % 3)
+    var pool =
+      draw_pool(edit rng, round % 11, tag_lengths: [4], max_reads: 9, letters: 1 + round % 3)
     for edit sample in pool {
-      if rng.below(5) > 0 {
-        sample.tag2 = List.filled_by(4, _ => tags.Base.all[rng.below(3)])
-      }
+      if rng.below(5) > 0 { sample.tag2 = tag_of(draw_tag(edit rng, 4, letters: 3)) }
     }
 
     expect_best_plan(pool, machine_with(lanes, 6 + rng.below(20)), two_tags(4, 1, 4, 1))
@@ -142,10 +127,8 @@ const exact_tags = one_tag(5, 0)
 fn plate(edit rng: random.Rng, name: Str, size: Size, percent: Int) -> List<Sample> {
   shares = List.filled_by(size, _ => 100 + rng.below(900))
   total = shares.sum()
-  List.filled_by(size, i => Sample {
-    name: "{name}-{i}",
-    tag: tags.parse(judge.spelling(i, 5)) else panic("not a tag"),
-    reads: lane_capacity / 100 * percent * shares[i] / total,
+  List.filled_by(size, i => {
+    sample_of("{name}-{i}", nth_tag(i, 5), lane_capacity / 100 * percent * shares[i] / total)
   })
 }
 
@@ -212,7 +195,7 @@ test "eight plates from different kits are placed in full, though many of their 
 
 fn tag_apart_from(edit rng: random.Rng, others: [Sample], settings: Settings) -> tags.Tag {
   loop {
-    tag: tags.Tag = List.filled_by(settings.tag.length, _ => tags.Base.all[rng.below(4)])
+    tag = tag_of(draw_tag(edit rng, settings.tag.length))
     if not others.any(other => tags.clash(other.tag, tag, settings.tag)) { return tag }
   }
 }
@@ -229,10 +212,11 @@ test "no plan is worse than taking the samples as submitted, largest first or sm
   settings = one_tag(4, 0)
   machine = machine_with(64, 1000)
   var rng = random.new(each(0..40))
-  pool = small_pool(edit rng, 60, 4).map(sample => Sample { ..sample, reads: 1 + rng.below(600) })
+  var pool = draw_pool(edit rng, 60, tag_lengths: [4], max_reads: 9)
+  for edit sample in pool { sample.reads = 1 + rng.below(600) }
   chosen = divide(pool, settings, machine)
   smallest_first = pool.sorted_by(sample => sample.reads)
-  for order in [pool, smallest_first, pool.sorted_by(sample => -sample.reads)] {
+  for order in [copy pool, smallest_first, pool.sorted_by(sample => -sample.reads)] {
     plain = first_fit(order, settings, machine)
     expect (chosen.returned.size, chosen.lanes_used()) <= (plain.returned.size, plain.lanes_used())
   }
@@ -251,16 +235,8 @@ test "an overfull run returns at most one sample more than its reads force it to
 // ## Pools that can't all be placed, and whose best plan is known
 
 fn well(plate_number: Size, row: Size, column: Size?, reads: Int) -> Sample {
-  Sample {
-    name: "p{plate_number}-{row}-{column else 0}",
-    tag: tags.parse(judge.spelling(row, 5)) else panic("not a tag"),
-    tag2: if column is some(at) {
-      tags.parse(judge.spelling(at, 5)) else panic("not a tag")
-    } else {
-      []
-    },
-    reads,
-  }
+  tag2: Text = if column is some(at) { "+{nth_tag(at, 5)}" } else { "" }
+  sample_of("p{plate_number}-{row}-{column else 0}", "{nth_tag(row, 5)}{tag2}", reads)
 }
 
 // The pool as it is, backwards and shuffled.
@@ -334,12 +310,8 @@ test "a lane is shared between one-tag samples and part of a plate that overfill
 // Random tags and reads, from a few clashes and lanes to spare, to many and an overfull run.
 fn random_pool(number: Size) -> (List<Sample>, Settings, Sequencer) {
   var rng = random.new(number)
-  pool = List.filled_by([12, 20, 40, 100][number % 4], i => Sample {
-    name: "s{i}",
-    tag: List.filled_by(4 + rng.below(3), _ => tags.Base.all[rng.below(4)]),
-    reads: 1 + rng.below([30, 200, 700][number % 3]),
-  })
-
+  size = [12, 20, 40, 100][number % 4]
+  pool = draw_pool(edit rng, size, tag_lengths: [4, 5, 6], max_reads: [30, 200, 700][number % 3])
   (pool, one_tag(6, number / 12 % 2), machine_with([2, 8, 64][number / 24], 1000))
 }
 

@@ -1,4 +1,4 @@
-import ./helpers { layout, machine_with, one_tag, pool_of }
+import ./helpers { layout, machine_with, one_tag, pool_of, sample_of }
 
 fn two_lanes_of_ten(lines: [Str]) -> Plan {
   first_fit(pool_of(lines), one_tag(4, 1), machine_with(2, 10))
@@ -24,7 +24,7 @@ test "a sample that no lane can take is returned with its reason" {
 
 test "filling up keeps the lanes' samples together, and leaves no empty lane before them" {
   var lanes = two_lanes_of_ten(["a AAAA 1", "b AAAA 1", "c AAAC 1"]).lanes
-  expect lanes[0].try_remove(pool_of(["a AAAA 1"])[0])
+  expect lanes[0].try_remove(sample_of("a", "AAAA", 1))
   expect layout(fill_up(lanes, [], one_tag(4, 1), machine_with(2, 10))) == "b|"
 
   others = pool_of(["c AAAC 1", "d CCCC 9", "e AACC 1"])

@@ -1,8 +1,7 @@
-import ./helpers { one_tag, pool_of, two_tags }
+import ./helpers { one_tag, sample_of, two_tags }
 
 fn words_clash(first: Str, second: Str, settings: Settings) -> Bool {
-  pool = pool_of(["a {first} 1", "b {second} 1"])
-  clash(pool[0], pool[1], settings)
+  clash(sample_of("a", first, 1), sample_of("b", second, 1), settings)
 }
 
 test "either tag can set two samples apart, if it's read" {

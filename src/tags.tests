@@ -1,16 +1,17 @@
-fn tag(word: Str) -> Tag { parse(word) else panic("not a tag") }
+import /test/support/kit
+import ./helpers { tag_of }
 
 fn words_clash(first: Str, second: Str, length: TagLength, mismatches: Size) -> Bool {
-  clash(tag(first), tag(second), TagSettings { length, mismatches })
+  clash(tag_of(first), tag_of(second), TagSettings { length, mismatches })
 }
 
-expect spell(tag("acGT")) == "ACGT"
-expect tag("A".repeat(32)).size == 32
+expect spell(tag_of("acGT")) == "ACGT"
+expect tag_of("A".repeat(32)).size == 32
 expect parse(each("", "ACGN", "ACGU", "AC-GT", "ÄCGT")) is none
 expect parse("A".repeat(33)) is none
 
-expect spell(as_read(tag("AACCGT"), :forward)) == "AACCGT"
-expect spell(as_read(tag("AACCGT"), :reverse)) == "ACGGTT"
+expect spell(as_read(tag_of("AACCGT"), :forward)) == "AACCGT"
+expect spell(as_read(tag_of("AACCGT"), :reverse)) == "ACGGTT"
 expect as_read([], :reverse).is_empty()
 
 test "tags have to differ in more than twice the tolerated letters" {
@@ -30,11 +31,6 @@ test "a short tag may be followed by anything" {
   expect not words_clash("ACGT", "TGCTCCCC", 8, 1)
 }
 
-fn words_of_size(size: Int) -> List<Text> {
-  if size == 0 { return [""] }
-  words_of_size(size - 1).flat_map(start => ["A", "C", "G", "T"].map(last => "{start}{last}"))
-}
-
 fn could_be_read_as(word: Str, letters: Str, mismatches: Int) -> Bool {
   var misread = 0
   for at in 0..min(word.size, letters.size) { misread += Int(word[at] != letters[at]) }
@@ -43,16 +39,16 @@ fn could_be_read_as(word: Str, letters: Str, mismatches: Int) -> Bool {
 
 test "short tags clash exactly when trying every read finds one that fits both" {
   settings = TagSettings { length: 3, mismatches: each(0, 1) }
-  reads = words_of_size(3)
-  words = [1, 2, 3, 4].flat_map(size => words_of_size(size))
+  reads = kit.all_tags(3)
+  words = [1, 2, 3, 4].flat_map(size => kit.all_tags(size))
   for first in words {
     near_first = reads.filter(letters => could_be_read_as(first, letters, settings.mismatches))
     for second in words {
       near_both =
         near_first.filter(letters => could_be_read_as(second, letters, settings.mismatches))
-      expect clash(tag(first), tag(second), settings) == not near_both.is_empty()
+      expect clash(tag_of(first), tag_of(second), settings) == not near_both.is_empty()
       if not near_both.is_empty() {
-        expect near_both.has(spell(ambiguous_read(tag(first), tag(second), settings)))
+        expect near_both.has(spell(ambiguous_read(tag_of(first), tag_of(second), settings)))
       }
     }
   }

@@ -5,6 +5,7 @@ import exec
 import net
 import settings
 import tasks
+import ./support/kit { nth_tag }
 
 const pool_size = 1536
 
@@ -13,10 +14,6 @@ const pool_size = 1536
 const sheets = 5
 
 type Ending = quit | lines_after_quit | half_close | quit_and_half_close | silence
-
-fn spelling(number: Int) -> Text {
-  number.to_radix(4, 8).replace("0", "A").replace("1", "C").replace("2", "G").replace("3", "T")
-}
 
 // Reads until it has that many bytes, or the server has closed the connection.
 fn read_up_to(client: net.Conn, size: Int) -> Text {
@@ -29,7 +26,7 @@ fn read_up_to(client: net.Conn, size: Int) -> Text {
 }
 
 fn check_ending(port: net.Port, ending: Ending, pause: Duration) {
-  additions = List.filled_by(pool_size, at => "ADD sample_{at} {spelling(at)} 1000\n")
+  additions = List.filled_by(pool_size, at => "ADD sample_{at} {nth_tag(at, 8)} 1000\n")
   client = net.connect("127.0.0.1", port)
   client.add("SETTINGS 8 0\n{additions.join("")}REVIEW\n{"APPROVE\n".repeat(sheets)}")
   if ending is :quit | :lines_after_quit | :quit_and_half_close { client.add("QUIT\n") }

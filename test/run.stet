@@ -5,17 +5,14 @@ import net
 import random
 import settings
 import tasks
+import ./support/kit { nth_tag }
 
 const pool_size = 4096
-
-fn spelling(number: Int, length: Int) -> Text {
-  number.to_radix(4, length).replace("0", "A").replace("1", "C").replace("2", "G").replace("3", "T")
-}
 
 // Every name and tag is as long as it can be. Tags repeat after `tag_count` samples, as they do
 // when several plates were prepared with the same kit.
 fn add_line(number: Int, tag_count: Int) -> Text {
-  "ADD {number.zero_pad(64)} {spelling(number % tag_count, 32)} 1000\n"
+  "ADD {number.zero_pad(64)} {nth_tag(number % tag_count, 32)} 1000\n"
 }
 
 // Sends a command, and returns its reply's lines.
@@ -65,7 +62,7 @@ fn submit_mixed_lengths(port: net.Port) {
   check_end(ask(client, "SETTINGS 32 0\n"), "OK agreed tag-length=32 mismatches=0")
   padding = "G".repeat(25)
   for number in 1..pool_size {
-    _ = ask(client, "ADD {number.zero_pad(64)} {spelling(number, 7)}{padding} 1000\n")
+    _ = ask(client, "ADD {number.zero_pad(64)} {nth_tag(number, 7)}{padding} 1000\n")
   }
 
   sheet = approve_with_short_tag(client, "CCCCCCC")
@@ -97,7 +94,7 @@ fn submit_uneven(port: net.Port) {
   check_end(ask(client, "SETTINGS 8 1\n"), "OK agreed tag-length=8 mismatches=1")
   var rng = random.new(1)
   for number in 0..pool_size {
-    tag = spelling(rng.below(4.pow(8)), 8)
+    tag = nth_tag(rng.below(4.pow(8)), 8)
     _ = ask(client, "ADD {number.zero_pad(64)} {tag} {1 + rng.below(13_000_000)}\n")
   }
 

@@ -4,12 +4,9 @@ import exec
 import net
 import random
 import settings
+import ./support/kit { draw_tag }
 
 const pool_size = 4096
-
-fn draw_tag(edit rng: random.Rng) -> Text {
-  List.filled_by(32, _ => ["A", "C", "G", "T"][rng.below(4)]).join("")
-}
 
 fn other_strand(tag: Str) -> Text {
   var backwards = ""
@@ -33,9 +30,9 @@ fn read_all_replies(client: net.Conn) -> Text {
 
 fn submit(port: net.Port) {
   var rng = random.new(1)
-  kit = List.filled_by(pool_size, _ => (draw_tag(edit rng), draw_tag(edit rng)))
+  tag_pairs = List.filled_by(pool_size, _ => (draw_tag(edit rng, 32), draw_tag(edit rng, 32)))
   var commands = "SETTINGS 32 12 32 12\n"
-  for number, (tag, tag2) in kit {
+  for number, (tag, tag2) in tag_pairs {
     commands.add("ADD {number.zero_pad(64)} {tag}+{tag2} {1 + rng.below(13_000_000)}\n")
   }
 
@@ -49,10 +46,10 @@ fn submit(port: net.Port) {
   }
 
   (_, sheet) = replies.cut_text("Status,final\n")
-  check_sheet(sheet else panic("there's no final sheet"), kit)
+  check_sheet(sheet else panic("there's no final sheet"), tag_pairs)
 }
 
-fn check_sheet(sheet: Str, kit: [(Text, Text)]) {
+fn check_sheet(sheet: Str, tag_pairs: [(Text, Text)]) {
   rows = sheet.lines().map(line => line.split(',').list()).filter(row => row.get(1)?.size == 64)
   if rows.size != pool_size or Set.of(rows.map(row => "{row[1]}")).size != pool_size {
     panic("the sheet doesn't have each sample once")
@@ -62,7 +59,7 @@ fn check_sheet(sheet: Str, kit: [(Text, Text)]) {
     members = rows.filter(row => row[0] == "{lane}")
     if members.is_empty() { panic("lane {lane} is unused") }
     for at, row in members {
-      (tag, tag2) = kit[row[1].to_int() else panic("not a name that was submitted")]
+      (tag, tag2) = tag_pairs[row[1].to_int() else panic("not a name that was submitted")]
       if row[2] != tag or row[3] != other_strand(tag2) { panic("{row[1]} has a wrong index") }
       if members[..at].any(
         earlier => are_near(row[2], earlier[2]) and are_near(row[3], earlier[3])
