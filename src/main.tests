@@ -3,15 +3,16 @@ import tasks
 import server/scenarios { checkpoint, send_sigterm, wait, write_bytes }
 import /test/support/kit { nth_tag }
 
-const greeting = "OK ready lanes=2 lane-capacity=100 max-tag-length=12\n"
+const small_machine = "--lanes 2 --lane-capacity 100 --max-tag-length 12"
+const small_greeting = "OK ready lanes=2 lane-capacity=100 max-tag-length=12\n"
 
-fn with_options(options: Str, scenario: fn()) {
+const no_clashes = "OK clashes=0 listed=0\n"
+const not_reviewed = "ERR not-reviewed send REVIEW first\n"
+const not_approved = "ERR not-approved send REVIEW and then APPROVE\n"
+
+fn with_server(options: Str, scenario: fn()) {
   flags = "--listen 127.0.0.1:8090 {options}"
   scenarios.run(main, settings: flags.words().list(), scenario)
-}
-
-fn with_server(scenario: fn()) {
-  with_options("--lanes 2 --lane-capacity 100 --max-tag-length 12", scenario)
 }
 
 // Sends a line on the named connection, which stays open, and returns what arrives within a second.
@@ -21,50 +22,78 @@ fn ask(connection: Str, line: Str) -> Text {
 
 fn receive(connection: Str) -> Text { write_bytes(connection, "", 1s).bytes().utf8_lossy() }
 
-// Connects, and agrees to read eight letters with one misread.
-fn begin(connection: Str) {
-  expect ask(connection, "SETTINGS 8 1") == "{greeting}OK agreed tag-length=8 mismatches=1\n"
+// Connects, agrees on settings such as "8 1", and adds samples such as "a ACGT 100".
+fn submit(connection: Str, numbers: Str, samples: [Text] = []) {
+  (greeting, reply) = ask(connection, "SETTINGS {numbers}").cut('\n')
+  expect greeting.starts_with("OK ready ") and reply == agreement_to(numbers)[..]
+  add_all(connection, samples)
 }
 
-fn add_all(connection: Str, samples: [Str]) {
-  for sample in samples {
-    expect ask(connection, "ADD {sample}").starts_with("OK added ")
+fn add_all(connection: Str, samples: [Text]) {
+  for batch in samples.chunks(250) {  // The simulated network only holds 64 KB.
+    replies = ask(connection, batch.map(sample => "ADD {sample}").join("\n")).lines()
+    expect replies.size == batch.size and replies.all(reply => reply.starts_with("OK added "))
   }
+}
+
+// Reviews and approves, and returns the final sheet.
+fn approve(connection: Str) -> Text {
+  _ = ask(connection, "REVIEW")
+  ask(connection, "APPROVE")
+}
+
+fn agreement_to(numbers: Str) -> Text {
+  var reply = "OK agreed"
+  for at, number in numbers.words().list() {
+    reply.add(" {["tag-length", "mismatches", "tag2-length", "mismatches2"][at]}={number}")
+  }
+
+  "{reply}\n"
+}
+
+// A plate has what follows the name in each of its samples' ADD lines.
+fn one_tag_plate(size: Size, reads: Int) -> List<Text> {
+  List.filled_by(size, at => "{nth_tag(at, 8)} {reads}")
+}
+
+// Names a plate's samples by their positions, as in s0, s1 and so on.
+fn named(prefix: Str, plate: [Text]) -> List<Text> {
+  List.filled_by(plate.size, at => "{prefix}{at} {plate[at]}")
 }
 
 // ## The connection
 
 test "QUIT closes the connection" with scenarios {
-  with_server(() => {
+  with_server(small_machine, () => {
     reply = write_bytes("ann", "\r\nquit\r\nSETTINGS 8 1\r\n", 1s)
-    expect reply.bytes() == "{greeting}OK bye\n"
+    expect reply.bytes() == "{small_greeting}OK bye\n"
     expect reply.is_closed()
   })
 }
 
 test "a stranger's bad line closes the connection" with scenarios {
-  with_server(() => {
+  with_server(small_machine, () => {
     unknown = write_bytes("mail", "EHLO there\nSETTINGS 8 1\n", 1s)
-    expect unknown.bytes() == "{greeting}ERR unknown-command\n"
+    expect unknown.bytes() == "{small_greeting}ERR unknown-command\n"
     expect unknown.is_closed()
 
     long = write_bytes("noise", "{"x".repeat(2000)}\nSETTINGS 8 1\n", 1s)
-    expect long.bytes() == "{greeting}ERR line-too-long\n"
+    expect long.bytes() == "{small_greeting}ERR line-too-long\n"
     expect long.is_closed()
   })
 }
 
 test "a stranger's overlong line closes the connection, even if it never ends" with scenarios {
-  with_server(() => {
+  with_server(small_machine, () => {
     reply = write_bytes("noise", "x".repeat(2000), 1s)
-    expect reply.bytes() == "{greeting}ERR line-too-long\n"
+    expect reply.bytes() == "{small_greeting}ERR line-too-long\n"
     expect reply.is_closed()
   })
 }
 
 test "once settings are agreed, a bad line is only refused" with scenarios {
-  with_server(() => {
-    begin("ann")
+  with_server(small_machine, () => {
+    submit("ann", "8 1")
     expect ask("ann", "SETINGS 8 1") == "ERR unknown-command\n"
     expect ask("ann", "x".repeat(2000)) == "ERR line-too-long\n"
     expect write_bytes("ann", [0xff, '\n'], 1s).bytes() == "ERR unknown-command\n"
@@ -74,8 +103,8 @@ test "once settings are agreed, a bad line is only refused" with scenarios {
 }
 
 test "a line can have 1,024 bytes, and a longer one isn't carried out" with scenarios {
-  with_server(() => {
-    begin("ann")
+  with_server(small_machine, () => {
+    submit("ann", "8 1")
     expect ask("ann", "ADD a ACGT 1".pad_end(1025)) == "ERR line-too-long\n"
     expect ask("ann", "ADD a ACGT 1".pad_start(2000)) == "ERR line-too-long\n"
     expect ask("ann", "ADD a ACGT 1".pad_end(1024)) == "OK added a samples=1\n"
@@ -86,8 +115,8 @@ test "an overlong line is refused once, as soon as it's too long, however it arr
     with scenarios {
   line = "ADD a ACGT 1".pad_start(6000)
   piece_size = each(100, 1000, 1024, 1100, 5988, 6000)
-  with_server(() => {
-    begin("ann")
+  with_server(small_machine, () => {
+    submit("ann", "8 1")
     var heard = "", sent = 0
     for piece in line.bytes.chunks(piece_size) {
       heard.add(write_bytes("ann", piece, 1s).bytes().utf8_lossy())
@@ -101,8 +130,8 @@ test "an overlong line is refused once, as soon as it's too long, however it arr
 }
 
 test "a command that arrives in pieces waits for its end" with scenarios {
-  with_server(() => {
-    begin("ann")
+  with_server(small_machine, () => {
+    submit("ann", "8 1")
     expect write_bytes("ann", "ADD a ACGT 1", 1s).bytes() == ""
     expect ask("ann", "00") == "OK added a samples=1\n"
     expect ask("ann", "REVIEW").contains("\n1,a,ACGT,100\n")
@@ -110,14 +139,14 @@ test "a command that arrives in pieces waits for its end" with scenarios {
 }
 
 test "the machine has eight lanes unless the options say otherwise" with scenarios {
-  scenarios.run(main, settings: ["--listen", "127.0.0.1:8090"], () => {
+  with_server("", () => {
     expect receive("ann") == "OK ready lanes=8 lane-capacity=400000000 max-tag-length=32\n"
   })
 }
 
 test "only a reverse machine's greeting gives its direction" with scenarios {
   (direction, end) = each(("forward", ""), ("reverse", " tag2-direction=reverse"))
-  with_options("--tag2-direction {direction}", () => {
+  with_server("--tag2-direction {direction}", () => {
     expect receive("ann") == "OK ready lanes=8 lane-capacity=400000000 max-tag-length=32{end}\n"
   })
 }
@@ -144,8 +173,8 @@ test "a number that's out of range is a bad option, and is named" with scenarios
 }
 
 test "a scientist may think for half an hour" with scenarios {
-  with_server(() => {
-    begin("ann")
+  with_server(small_machine, () => {
+    submit("ann", "8 1")
     wait(29m)
     expect receive("ann") == ""
     wait(2m)
@@ -154,8 +183,8 @@ test "a scientist may think for half an hour" with scenarios {
 }
 
 test "a scientist may stop partway through a line, for up to half an hour" with scenarios {
-  with_options("", () => {
-    _ = ask("ann", "SETTINGS 8 1\nADD a ACGTACGT 100")
+  with_server("", () => {
+    submit("ann", "8 1", ["a ACGTACGT 100"])
     expect write_bytes("ann", "ADD b CC", 1s).bytes() == ""
     wait(5m)
     expect ask("ann", "CCCCCC 100") == "OK added b samples=2\n"
@@ -174,7 +203,7 @@ test "a pause of under half an hour, after any byte of a dialogue, changes no re
     with scenarios {
   typed = "SETTINGS 8 1\r\n\nADD a ACGT 1\n{"x".repeat(1030)}\nOOPS\nREVIEW\nAPPROVE\nQUIT\n"
   pause = each(61s, 29m)
-  with_server(() => {
+  with_server(small_machine, () => {
     expected = write_bytes("prompt", typed, 1s).bytes()
     expect expected.ends_with("OK final lanes=1 placed=1 returned=0\nOK bye\n")
 
@@ -189,8 +218,8 @@ test "a pause of under half an hour, after any byte of a dialogue, changes no re
 }
 
 test "a shutdown doesn't wait for an idle client" with scenarios {
-  with_server(() => {
-    begin("ann")
+  with_server(small_machine, () => {
+    submit("ann", "8 1")
     since = checkpoint()
     send_sigterm()
     expect since.exit_codes() == [0]
@@ -200,8 +229,8 @@ test "a shutdown doesn't wait for an idle client" with scenarios {
 }
 
 test "a shutdown doesn't wait for the rest of a line" with scenarios {
-  with_options("", () => {
-    _ = ask("ann", "SETTINGS 8 1")
+  with_server("", () => {
+    submit("ann", "8 1")
     expect write_bytes("ann", "ADD b CC", 1s).bytes() == ""
     since = checkpoint()
     send_sigterm()
@@ -215,8 +244,8 @@ test "a shutdown doesn't wait for the rest of a line" with scenarios {
 // ## Negotiation
 
 test "settings that can't be met get a counteroffer, which can be taken up" with scenarios {
-  with_server(() => {
-    expect receive("ann") == greeting
+  with_server(small_machine, () => {
+    expect receive("ann") == small_greeting
     expect ask("ann", "SETTINGS 13 1") == "ERR counteroffer tag-length=12 mismatches=1\n"
     expect ask("ann", "SETTINGS 8 4") == "ERR counteroffer tag-length=8 mismatches=3\n"
     expect ask("ann", "SETTINGS 999 999") == "ERR counteroffer tag-length=12 mismatches=5\n"
@@ -225,9 +254,9 @@ test "settings that can't be met get a counteroffer, which can be taken up" with
 }
 
 test "settings have to be pairs of numbers in range" with scenarios {
-  with_server(() => {
+  with_server(small_machine, () => {
     expect ask("ann", "SETTINGS 8")
-      == "{greeting}ERR usage SETTINGS tag-length mismatches [tag2-length mismatches2]\n"
+      == "{small_greeting}ERR usage SETTINGS tag-length mismatches [tag2-length mismatches2]\n"
     for numbers in ["0 0", "8 -1", "eight 1", "8 1.5", "99999999999999999999 1"] {
       expect ask("ann", "SETTINGS {numbers}").starts_with("ERR bad-settings ")
     }
@@ -237,7 +266,7 @@ test "settings have to be pairs of numbers in range" with scenarios {
 // ## Samples
 
 test "settings come before samples, and a counteroffer isn't an agreement" with scenarios {
-  with_server(() => {
+  with_server(small_machine, () => {
     _ = ask("ann", "SETTINGS 13 1")
     for line in ["ADD liver ACGT 1", "REMOVE liver", "CHECK", "REVIEW", "APPROVE", "SHEET"] {
       expect ask("ann", line) == "ERR no-settings send SETTINGS first\n"
@@ -246,8 +275,8 @@ test "settings come before samples, and a counteroffer isn't an agreement" with 
 }
 
 test "a name is taken until its sample is removed" with scenarios {
-  with_server(() => {
-    begin("ann")
+  with_server(small_machine, () => {
+    submit("ann", "8 1")
     expect ask("ann", "ADD liver acgtacgt 10") == "OK added liver samples=1\n"
     expect ask("ann", "ADD liver TTTTTTTT 10") == "ERR duplicate-name\n"
     expect ask("ann", "REMOVE lung") == "ERR unknown-sample\n"
@@ -257,8 +286,8 @@ test "a name is taken until its sample is removed" with scenarios {
 }
 
 test "a malformed sample is refused with its reason" with scenarios {
-  with_server(() => {
-    begin("ann")
+  with_server(small_machine, () => {
+    submit("ann", "8 1")
     expect ask("ann", "ADD liver ACGT") == "ERR usage ADD name tag[+tag2] reads\n"
     for name in ["a,b", "=A1", "-A1", "lëver", "x".repeat(65)] {
       expect ask("ann", "ADD {name} ACGT 1").starts_with("ERR bad-name ")
@@ -277,8 +306,8 @@ test "a malformed sample is refused with its reason" with scenarios {
 // ## Clashes
 
 test "CHECK gives each clash's cause, and a read that fits both tags" with scenarios {
-  with_server(() => {
-    begin("ann")
+  with_server(small_machine, () => {
+    submit("ann", "8 1")
     expect ask("ann", "CHECK") == "OK clashes=0 listed=0\n"
     add_all("ann", ["a AAAAAAAA 1", "b AAAAAACC 1", "c GGGGGGGG 1", "d GGGGGGGG 1"])
     similar = "CLASH a b cause=similar distance=2 read=AAAAAAAC\n"
@@ -290,9 +319,8 @@ test "CHECK gives each clash's cause, and a read that fits both tags" with scena
 }
 
 test "reading fewer letters can make tags clash, and the full tags are kept" with scenarios {
-  with_server(() => {
-    begin("ann")
-    add_all("ann", ["a ACGTAAAA 1", "b ACGTACCC 1"])
+  with_server(small_machine, () => {
+    submit("ann", "8 1", ["a ACGTAAAA 1", "b ACGTACCC 1"])
     _ = ask("ann", "SETTINGS 6 1")
     expect ask("ann", "CHECK")
       == "CLASH a b cause=shortened distance=1 read=ACGTAA\nOK clashes=1 listed=1\n"
@@ -302,9 +330,8 @@ test "reading fewer letters can make tags clash, and the full tags are kept" wit
 }
 
 test "a tag that's another moved along by one letter doesn't clash with it" with scenarios {
-  with_options("", () => {
-    _ = ask("ann", "SETTINGS 8 1")
-    add_all("ann", ["a ACGTACGT 100", "b CGTACGTA 100"])
+  with_server("", () => {
+    submit("ann", "8 1", ["a ACGTACGT 100", "b CGTACGTA 100"])
     expect ask("ann", "CHECK") == no_clashes
     expect ask("ann", "REVIEW").ends_with("OK draft lanes=1 placed=2 returned=0\n")
   })
@@ -321,9 +348,8 @@ test "a second tag that isn't read sets nothing apart, but CHECK says if it woul
     ("ACGT+AAAAAAAAAAAAAAA", "ACGT+AAAAAAAAAAAACCC", "tag2-unread"),
     ("ACGTAAAAAAAAAAA", "ACGTAAAAAAAACCC", "shortened"),
   )
-  with_server(() => {
-    begin("ann")
-    add_all("ann", ["a {tag} 1", "b {other} 1"])
+  with_server(small_machine, () => {
+    submit("ann", "8 1", ["a {tag} 1", "b {other} 1"])
     expect ask("ann", "CHECK")
       == "CLASH a b cause={cause} distance=0 read=ACGTAAAA\nOK clashes=1 listed=1\n"
   })
@@ -336,32 +362,21 @@ test "an unread second tag is judged in the machine's direction" with scenarios 
     ("reverse", "AAA", "tag2-unread"),
     ("reverse", "CCC", "similar"),
   )
-  with_options("--tag2-direction {direction}", () => {
-    _ = ask("ann", "SETTINGS 8 1")
-    add_all("ann", ["a ACGT+AAACCC 1", "b ACGT+{other} 1"])
+  with_server("--tag2-direction {direction}", () => {
+    submit("ann", "8 1", ["a ACGT+AAACCC 1", "b ACGT+{other} 1"])
     expect ask("ann", "CHECK").starts_with("CLASH a b cause={cause} distance=0 read=ACGTAAAA\n")
   })
 }
 
 // ## Review and approval
 
-const not_reviewed = "ERR not-reviewed send REVIEW first\n"
-const not_approved = "ERR not-approved send REVIEW and then APPROVE\n"
-
-// Returns the final sheet for two samples, which share a lane only if eight letters are read.
-fn approve_a_pair(connection: Str) -> Text {
-  begin(connection)
-  add_all(connection, ["a ACGTAAAA 10", "b ACGTACCC 20"])
-  _ = ask(connection, "REVIEW")
-  sheet = ask(connection, "APPROVE")
-  expect sheet.ends_with("OK final lanes=1 placed=2 returned=0\n")
-  sheet
-}
+// These share a lane only if eight letters are read.
+const pair: List<Text> = ["a ACGTAAAA 10", "b ACGTACCC 20"]
+const pair_is_final = "OK final lanes=1 placed=2 returned=0\n"
 
 test "the final sheet is the draft that was reviewed, and has every sample" with scenarios {
-  with_server(() => {
-    begin("ann")
-    add_all("ann", ["a AAAAAAAACC 60", "b AAAAAAAAGG 60", "c AAAAAAAATT 30", "d CCCC 10"])
+  with_server(small_machine, () => {
+    submit("ann", "8 1", ["a AAAAAAAACC 60", "b AAAAAAAAGG 60", "c AAAAAAAATT 30", "d CCCC 10"])
     add_all("ann", ["e GGGGGGGG 101", "f TTTTTTTT 100"])
     expect ask("ann", "APPROVE") == not_reviewed
 
@@ -393,8 +408,9 @@ test "the final sheet is the draft that was reviewed, and has every sample" with
 
 test "any change cancels an approval, and says so" with scenarios {
   change = each("SETTINGS 7 1", "SETTINGS 9 1", "SETTINGS 8 0", "ADD c TTTT 1", "REMOVE a")
-  with_server(() => {
-    _ = approve_a_pair("ann")
+  with_server(small_machine, () => {
+    submit("ann", "8 1", pair)
+    expect approve("ann").ends_with(pair_is_final)
     expect ask("ann", change).starts_with("NOTE approval-canceled\nOK ")
     expect ask("ann", "SHEET") == not_approved
     expect ask("ann", "APPROVE") == not_reviewed
@@ -402,8 +418,9 @@ test "any change cancels an approval, and says so" with scenarios {
 }
 
 test "changing the settings back restores neither an approval nor a review" with scenarios {
-  with_server(() => {
-    _ = approve_a_pair("ann")
+  with_server(small_machine, () => {
+    submit("ann", "8 1", pair)
+    expect approve("ann").ends_with(pair_is_final)
     _ = ask("ann", "SETTINGS 6 1")
     expect ask("ann", "REVIEW").contains("1,a,ACGTAA,10\n2,b,ACGTAC,20\n")
     expect ask("ann", "SETTINGS 8 1") == "OK agreed tag-length=8 mismatches=1\n"
@@ -413,8 +430,10 @@ test "changing the settings back restores neither an approval nor a review" with
 }
 
 test "a command that changes nothing keeps an approval" with scenarios {
-  with_server(() => {
-    sheet = approve_a_pair("ann")
+  with_server(small_machine, () => {
+    submit("ann", "8 1", pair)
+    sheet = approve("ann")
+    expect sheet.ends_with(pair_is_final)
     for line in ["SETTINGS 8 1", "SETTINGS 13 1", "ADD a TTTT 1", "REMOVE c", "CHECK", "OOPS"] {
       expect not ask("ann", line).starts_with("NOTE")
       expect ask("ann", "SHEET") == sheet
@@ -423,25 +442,26 @@ test "a command that changes nothing keeps an approval" with scenarios {
 }
 
 test "a new connection has nothing of an earlier one's" with scenarios {
-  with_server(() => {
-    _ = approve_a_pair("ann")
+  with_server(small_machine, () => {
+    submit("ann", "8 1", pair)
+    expect approve("ann").ends_with(pair_is_final)
     scenarios.close("ann")
-    begin("ann")
+    submit("ann", "8 1")
     expect ask("ann", "SHEET") == not_approved
     expect ask("ann", "ADD a ACGT 1") == "OK added a samples=1\n"
   })
 }
 
 test "an empty pool has an empty sheet" with scenarios {
-  with_server(() => {
-    begin("ann")
+  with_server(small_machine, () => {
+    submit("ann", "8 1")
     expect ask("ann", "REVIEW").ends_with("OK draft lanes=0 placed=0 returned=0\n")
     expect ask("ann", "APPROVE").ends_with("OK final lanes=0 placed=0 returned=0\n")
   })
 }
 
 test "scientists who submit at once each get a sheet of their own" with scenarios {
-  with_server(() => {
+  with_server(small_machine, () => {
     replies = simulate(only: [], () => tasks.map_index(3, i => {
       ask("client-{i}", "SETTINGS {i + 1} 0\nADD a ACGT 100\nREVIEW\nAPPROVE")
     }))
@@ -455,19 +475,12 @@ test "scientists who submit at once each get a sheet of their own" with scenario
 
 // ## Reading the second tag
 
-const agreed_on_both = "OK agreed tag-length=4 mismatches=1 tag2-length=4 mismatches2=1\n"
-const no_clashes = "OK clashes=0 listed=0\n"
-
-// Submits three samples that share a lane only while both tags are read.
-fn begin_with_two_tags(connection: Str) {
-  _ = receive(connection)
-  expect ask(connection, "SETTINGS 4 1 4 1") == agreed_on_both
-  add_all(connection, ["a AAAA+CCCC 100", "b AAAA+gggg 100", "c TTTT+CCCC 100"])
-}
+// These share a lane only while both tags are read.
+const trio: List<Text> = ["a AAAA+CCCC 100", "b AAAA+gggg 100", "c TTTT+CCCC 100"]
 
 test "samples that share one tag are told apart by the other" with scenarios {
-  with_options("", () => {
-    begin_with_two_tags("ann")
+  with_server("", () => {
+    submit("ann", "4 1 4 1", trio)
     expect ask("ann", "CHECK") == no_clashes
     expect ask("ann", "REVIEW") == """
       [Header]
@@ -495,8 +508,8 @@ test "a sample with no second tag clashes with all that share its first" with sc
     ("", "2,d,AAAA,,100\n[Returned]\nReason,Sample_ID,Clashes_With\nOK "),
     ("--lanes 1", "[Returned]\nReason,Sample_ID,Clashes_With\ntag-clash,d,a\nOK "),
   )
-  with_options(options, () => {
-    begin_with_two_tags("ann")
+  with_server(options, () => {
+    submit("ann", "4 1 4 1", trio)
     _ = ask("ann", "REVIEW")
     add_all("ann", ["d AAAA 100"])
     expect ask("ann", "CHECK d") == """
@@ -514,8 +527,8 @@ test "changing any of the four numbers, or dropping two, cancels a review or an 
     with scenarios {
   numbers = each("5 1 4 1", "4 0 4 1", "4 1 5 1", "4 1 4 0", "4 1")
   (steps, note) = each(("REVIEW", ""), ("REVIEW\nAPPROVE", "NOTE approval-canceled\n"))
-  with_options("", () => {
-    begin_with_two_tags("ann")
+  with_server("", () => {
+    submit("ann", "4 1 4 1", trio)
     _ = ask("ann", steps)
     expect ask("ann", "SETTINGS {numbers}").starts_with("{note}OK agreed ")
     expect ask("ann", "SHEET") == not_approved
@@ -524,14 +537,13 @@ test "changing any of the four numbers, or dropping two, cancels a review or an 
 }
 
 test "two numbers stop the second tag from being read, and it's kept for later" with scenarios {
-  with_options("", () => {
-    begin_with_two_tags("ann")
-    _ = ask("ann", "REVIEW")
-    sheet = ask("ann", "APPROVE")
-    expect ask("ann", "SETTINGS 4 1 4 1") == agreed_on_both
+  with_server("", () => {
+    submit("ann", "4 1 4 1", trio)
+    sheet = approve("ann")
+    expect ask("ann", "SETTINGS 4 1 4 1") == agreement_to("4 1 4 1")
     expect ask("ann", "SHEET") == sheet
     expect ask("ann", "SETTINGS 4 1 4 0").starts_with("NOTE approval-canceled\nOK agreed ")
-    _ = ask("ann", "REVIEW\nAPPROVE")
+    _ = approve("ann")
 
     expect ask("ann", "SETTINGS 4 1")
       == "NOTE approval-canceled\nOK agreed tag-length=4 mismatches=1\n"
@@ -540,16 +552,15 @@ test "two numbers stop the second tag from being read, and it's kept for later" 
     rows = "1,a,AAAA,100\n1,c,TTTT,100\n2,b,AAAA,100\n"
     expect ask("ann", "REVIEW").contains("Mismatches,1\n[Data]\nLane,Sample_ID,Index,Reads\n{rows}")
 
-    expect ask("ann", "SETTINGS 4 1 4 1") == agreed_on_both
+    expect ask("ann", "SETTINGS 4 1 4 1") == agreement_to("4 1 4 1")
     expect ask("ann", "APPROVE") == not_reviewed
     expect ask("ann", "CHECK") == no_clashes
   })
 }
 
 test "each part of a read has its own tolerance" with scenarios {
-  with_options("", () => {
-    _ = ask("ann", "SETTINGS 4 1 4 0")
-    add_all("ann", ["a AAAA+CCCC 100", "b AAAA+CCGG 100", "c AATT+CCCC 100"])
+  with_server("", () => {
+    submit("ann", "4 1 4 0", ["a AAAA+CCCC 100", "b AAAA+CCGG 100", "c AATT+CCCC 100"])
     expect ask("ann", "CHECK")
       == "CLASH a c cause=similar distance=2+0 read=AAAT+CCCC\nOK clashes=1 listed=1\n"
     _ = ask("ann", "SETTINGS 4 1 4 1")
@@ -580,9 +591,8 @@ test "a reverse machine turns the whole second tag, and then cuts it" with scena
     ),
   )
   above_rows = "Tag2Direction,{direction}\n[Data]\nLane,Sample_ID,Index,Index2,Reads\n"
-  with_options("--tag2-direction {direction}", () => {
-    _ = ask("ann", "SETTINGS 4 0 4 0")
-    add_all("ann", ["a AACT+AACCGT 100", "b AACT+TTCCGT 100"])
+  with_server("--tag2-direction {direction}", () => {
+    submit("ann", "4 0 4 0", ["a AACT+AACCGT 100", "b AACT+TTCCGT 100"])
     expect ask("ann", "CHECK") == report
     expect ask("ann", "REVIEW").contains("{above_rows}{cut_rows}")
     _ = ask("ann", "SETTINGS 4 0 8 0")
@@ -591,7 +601,7 @@ test "a reverse machine turns the whole second tag, and then cuts it" with scena
 }
 
 test "each pair of numbers is negotiated by itself, and a refusal changes neither" with scenarios {
-  with_options("--max-tag-length 10", () => {
+  with_server("--max-tag-length 10", () => {
     _ = receive("ann")
     expect ask("ann", "SETTINGS 10 1 10 1")
       == "OK agreed tag-length=10 mismatches=1 tag2-length=10 mismatches2=1\n"
@@ -618,9 +628,9 @@ fn kit_tag(number: Size) -> Text {
 }
 
 test "a plate of 24 by 16 tags takes one lane, if both are read" with scenarios {
-  wells = List.filled_by(384, at => "ADD s{at} {kit_tag(at / 16)}+{kit_tag(at % 16)} 1000000")
-  with_options("--tag2-direction {each("forward", "reverse")}", () => {
-    _ = ask("ann", "SETTINGS 8 1 8 1\n{wells.join("\n")}")
+  wells = List.filled_by(384, at => "{kit_tag(at / 16)}+{kit_tag(at % 16)} 1000000")
+  with_server("--tag2-direction {each("forward", "reverse")}", () => {
+    submit("ann", "8 1 8 1", named("s", wells))
     expect ask("ann", "REVIEW").ends_with("OK draft lanes=1 placed=384 returned=0\n")
     _ = ask("ann", "SETTINGS 8 1")
     expect ask("ann", "REVIEW").ends_with("OK draft lanes=8 placed=192 returned=192\n")
@@ -629,11 +639,6 @@ test "a plate of 24 by 16 tags takes one lane, if both are read" with scenarios 
 
 // ## How good a plan is
 
-// A plate has what follows the name in each of its samples' ADD lines.
-fn one_tag_plate(size: Size, reads: Int) -> List<Text> {
-  List.filled_by(size, at => "{nth_tag(at, 8)} {reads}")
-}
-
 fn two_tag_plate(rows: Size, columns: Size) -> List<Text> {
   List.filled_by(
     rows * columns,
@@ -641,27 +646,22 @@ fn two_tag_plate(rows: Size, columns: Size) -> List<Text> {
   )
 }
 
-// Submits the plates on a new connection, as the samples s0, s1 and so on, and returns the draft.
-fn review_plates(connection: Str, numbers: Str, plates: [List<Text>]) -> Text {
-  var lines = "SETTINGS {numbers}\n"
-  for at, sample in plates.flat_map(plate => plate) { lines.add("ADD s{at} {sample}\n") }
-  _ = ask(connection, lines)
-  ask(connection, "REVIEW")
-}
-
 fn expect_totals_in_both_orders(options: Str, numbers: Str, plates: [List<Text>], totals: Str) {
-  with_options(options, () => {
-    expect review_plates("ann", numbers, plates).ends_with("OK draft {totals}\n")
-    expect review_plates("bob", numbers, plates.reversed()).ends_with("OK draft {totals}\n")
+  with_server(options, () => {
+    for (connection, order) in [("ann", copy plates), ("bob", plates.reversed())] {
+      submit(connection, numbers, named("s", order.flat_map(plate => plate)))
+      expect ask(connection, "REVIEW").ends_with("OK draft {totals}\n")
+    }
   })
 }
 
 test "a one-tag sample is returned in place of the 1,536 that it clashes with" with scenarios {
   single: List<Text> = ["ACGTACGT 100000"]
   plate = List.filled_by(1536, at => "ACGTACGT+{nth_tag(at, 8)} 100000")
-  (plates, name) = each(([single, plate], "s0"), ([plate, single], "s1536"))
-  with_options("--lanes 1", () => {
-    draft = review_plates("ann", "8 0 8 0", plates)
+  (pool, name) = each((single + plate, "s0"), (plate + single, "s1536"))
+  with_server("--lanes 1", () => {
+    submit("ann", "8 0 8 0", named("s", pool))
+    draft = ask("ann", "REVIEW")
     expect draft.ends_with("OK draft lanes=1 placed=1536 returned=1\n")
     expect draft.contains("\ntag-clash,{name},")
   })
@@ -697,8 +697,9 @@ test "four plates with unequal reads take four lanes, though the machine has mor
     "{nth_tag(if is_by_plate { at % 96 } else { at / 4 }, 8)} {20_000 * (1 + at * at % 397)}"
   })
 
-  with_options(each("--lanes 4", ""), () => {
-    expect review_plates("ann", "8 0", [pool]).ends_with("OK draft lanes=4 placed=384 returned=0\n")
+  with_server(each("--lanes 4", ""), () => {
+    submit("ann", "8 0", named("s", pool))
+    expect ask("ann", "REVIEW").ends_with("OK draft lanes=4 placed=384 returned=0\n")
   })
 }
 
@@ -707,7 +708,8 @@ test "four plates with unequal reads take four lanes, though the machine has mor
 // Reviews 192 samples with many clashes. Returns the names of the placed and the returned ones.
 fn review_a_crowded_pool(connection: Str) -> (List<Text>, List<Text>) {
   pool = List.filled_by(192, at => "{nth_tag(1009 * at % 65_536, 8)} 100000")
-  draft = review_plates(connection, "8 2", [pool])
+  submit(connection, "8 2", named("s", pool))
+  draft = ask(connection, "REVIEW")
   expect draft.contains("\nOK draft lanes=8 ")
   names = List.filled_by(192, at => "s{at}")
   returned = names.filter(name => draft.contains("\ntag-clash,{name},"))
@@ -717,7 +719,7 @@ fn review_a_crowded_pool(connection: Str) -> (List<Text>, List<Text>) {
 }
 
 test "once the returned samples are removed, the others are all placed again" with scenarios {
-  with_options("", () => {
+  with_server("", () => {
     (placed, returned) = review_a_crowded_pool("ann")
     for name in returned { _ = ask("ann", "REMOVE {name}") }
     expect ask("ann", "REVIEW").ends_with(" placed={placed.size} returned=0\n")
@@ -727,7 +729,7 @@ test "once the returned samples are removed, the others are all placed again" wi
 }
 
 test "what a plan placed outlasts its approval, the same settings and a new sample" with scenarios {
-  with_options("", () => {
+  with_server("", () => {
     (placed, returned) = review_a_crowded_pool("ann")
     _ = ask("ann", "APPROVE")
     for at, name in returned {
@@ -746,9 +748,8 @@ test "what a plan placed outlasts its approval, the same settings and a new samp
 }
 
 test "a sample that's removed and added again counts as new" with scenarios {
-  with_options("--lanes 1", () => {
-    _ = ask("ann", "SETTINGS 8 1")
-    add_all("ann", ["a AAAAAAAA 100", "b AAAAAAAA 100"])
+  with_server("--lanes 1", () => {
+    submit("ann", "8 1", ["a AAAAAAAA 100", "b AAAAAAAA 100"])
     first = ask("ann", "REVIEW")
     expect first.contains("\n1,a,AAAAAAAA,100\n") and first.contains("\ntag-clash,b,a\n")
 
@@ -760,9 +761,8 @@ test "a sample that's removed and added again counts as new" with scenarios {
 }
 
 test "a sample that was placed gives way to two new ones, but not to one" with scenarios {
-  with_options("--lanes 1 --lane-capacity 100", () => {
-    _ = ask("ann", "SETTINGS 8 1")
-    add_all("ann", ["big AAAAAAAA 100"])
+  with_server("--lanes 1 --lane-capacity 100", () => {
+    submit("ann", "8 1", ["big AAAAAAAA 100"])
     _ = ask("ann", "REVIEW")
     add_all("ann", ["x CCCCCCCC 50"])
     first = ask("ann", "REVIEW")
@@ -777,14 +777,6 @@ test "a sample that was placed gives way to two new ones, but not to one" with s
 
 // ## Even sheets
 
-// Submits a pool on a new connection, and returns its final sheet.
-fn approve_pool(connection: Str, numbers: Str, samples: [Str]) -> Text {
-  _ = ask(connection, "SETTINGS {numbers}")
-  add_all(connection, samples)
-  _ = ask(connection, "REVIEW")
-  ask(connection, "APPROVE")
-}
-
 // The sheet with other rows in its [Data].
 fn with_rows(sheet: Str, rows: [Str]) -> Text {
   (above, _) = sheet.cut_text(",Reads\n")
@@ -793,8 +785,9 @@ fn with_rows(sheet: Str, rows: [Str]) -> Text {
 }
 
 test "SHEET even cuts a lane's indexes to its shortest, and changes nothing" with scenarios {
-  with_options("", () => {
-    sheet = approve_pool("ann", "8 1", ["a AAAAAAAA 100", "b CCCCCC 100", "c GGGGGGTT 100"])
+  with_server("", () => {
+    submit("ann", "8 1", ["a AAAAAAAA 100", "b CCCCCC 100", "c GGGGGGTT 100"])
+    sheet = approve("ann")
     for line in ["SHEET even", "sheet EVEN"] {
       expect ask("ann", line) == """
         [Header]
@@ -819,9 +812,12 @@ test "SHEET even cuts a lane's indexes to its shortest, and changes nothing" wit
 }
 
 test "other lanes and returned samples don't shorten a lane's indexes" with scenarios {
-  with_options("--lanes 2 --lane-capacity 200", () => {
-    pool = ["a AAAAAAAA 100", "b CCCCCC 100", "c GGGGGGGGGG 100", "d TTTTTTTTT 100", "e ACGT 300"]
-    sheet = approve_pool("ann", "8 1", pool.map(line => line[..]))
+  with_server("--lanes 2 --lane-capacity 200", () => {
+    pool: List<Text> = [
+      "a AAAAAAAA 100", "b CCCCCC 100", "c GGGGGGGGGG 100", "d TTTTTTTTT 100", "e ACGT 300",
+    ]
+    submit("ann", "8 1", pool)
+    sheet = approve("ann")
     rows: List<Str> = ["1,a,AAAAAA,100", "1,b,CCCCCC,100", "2,c,GGGGGGGG,100", "2,d,TTTTTTTT,100"]
     expect ask("ann", "SHEET even") == with_rows(sheet, rows)
     expect sheet.ends_with("\ntoo-large,e,\nOK final lanes=2 placed=4 returned=1\n")
@@ -829,12 +825,13 @@ test "other lanes and returned samples don't shorten a lane's indexes" with scen
 }
 
 test "Index2 is cut by itself, and the header keeps the agreed lengths" with scenarios {
-  with_options("", () => {
-    sheet = approve_pool("ann", "8 1 8 1", [
+  with_server("", () => {
+    submit("ann", "8 1 8 1", [
       "a AAAAAAAA+CCCCCC 100",
       "b CCCCCCC+GGGGGGGG 100",
       "c TTTTTTTT+ACACACGT 100",
     ])
+    sheet = approve("ann")
     expect sheet.contains("\nTagLength,8\nMismatches,1\nTag2Length,8\n")
     expect ask("ann", "SHEET even") == with_rows(sheet, [
       "1,a,AAAAAAA,CCCCCC,100",
@@ -845,20 +842,23 @@ test "Index2 is cut by itself, and the header keeps the agreed lengths" with sce
 }
 
 test "an empty Index2 empties its lane's others, and the column stays" with scenarios {
-  with_options("", () => {
-    sheet = approve_pool("ann", "8 1 8 1", ["a AAAAAAAA+CCCCCCCC 100", "b GGGGGGGG 100"])
+  with_server("", () => {
+    submit("ann", "8 1 8 1", ["a AAAAAAAA+CCCCCCCC 100", "b GGGGGGGG 100"])
+    sheet = approve("ann")
     expect sheet.contains("\nLane,Sample_ID,Index,Index2,Reads\n")
     expect ask("ann", "SHEET even") == with_rows(sheet, ["1,a,AAAAAAAA,,100", "1,b,GGGGGGGG,,100"])
 
-    one_tag_sheet = approve_pool("ann", "8 1", [])
+    _ = ask("ann", "SETTINGS 8 1")
+    one_tag_sheet = approve("ann")
     expect ask("ann", "SHEET") == one_tag_sheet
     expect ask("ann", "SHEET even") == one_tag_sheet
   })
 }
 
 test "Index2 is cut after a reverse machine has turned it" with scenarios {
-  with_options("--tag2-direction reverse", () => {
-    sheet = approve_pool("ann", "8 1 8 1", ["a AAAAAAAA+AACCGGTA 100", "b CCCCCCCC+GGATCA 100"])
+  with_server("--tag2-direction reverse", () => {
+    submit("ann", "8 1 8 1", ["a AAAAAAAA+AACCGGTA 100", "b CCCCCCCC+GGATCA 100"])
+    sheet = approve("ann")
     expect sheet.contains("\n1,a,AAAAAAAA,TACCGGTT,100\n1,b,CCCCCCCC,TGATCC,100\n")
     expect ask("ann", "SHEET even")
       == with_rows(sheet, ["1,a,AAAAAAAA,TACCGG,100", "1,b,CCCCCCCC,TGATCC,100"])
@@ -866,7 +866,7 @@ test "Index2 is cut after a reverse machine has turned it" with scenarios {
 }
 
 test "SHEET even needs an approval, and takes no other word" with scenarios {
-  with_options("", () => {
+  with_server("", () => {
     _ = receive("ann")
     expect ask("ann", "SHEET even") == "ERR no-settings send SETTINGS first\n"
     for line in ["SETTINGS 8 1", "REVIEW"] {
@@ -892,8 +892,9 @@ test "a cut that could confuse two samples is refused, and the approval stays" w
     ("forward", "8 1 8 1", "AAAAAAAA+CCCCCCCC", "AAAAAAAA+TTTTTTTT", "GGGGGGGG"),
     ("reverse", "8 1 8 1", "AAAAAAAA+CCCAAAAA", "AAAAAAAA+TTTAAAAA", "GGGGGGGG+GGGGGG"),
   )
-  with_options("--tag2-direction {direction}", () => {
-    sheet = approve_pool("ann", numbers, ["a {first} 1", "b {short} 1", "c {second} 1"])
+  with_server("--tag2-direction {direction}", () => {
+    submit("ann", numbers, ["a {first} 1", "b {short} 1", "c {second} 1"])
+    sheet = approve("ann")
     expect sheet.ends_with("OK final lanes=1 placed=3 returned=0\n")
     expect ask("ann", "SHEET even")
       == "ERR cut-clash a and c could be confused once lane 1 is cut\n"
@@ -902,8 +903,9 @@ test "a cut that could confuse two samples is refused, and the approval stays" w
 }
 
 test "removing the sample with the short tag lets the sheet be cut" with scenarios {
-  with_options("", () => {
-    _ = approve_pool("ann", "8 1", ["a AAAAAAAA 100", "b AAAAACCC 100", "c GGGGGG 100"])
+  with_server("", () => {
+    submit("ann", "8 1", ["a AAAAAAAA 100", "b AAAAACCC 100", "c GGGGGG 100"])
+    _ = approve("ann")
     expect ask("ann", "SHEET even")
       == "ERR cut-clash a and b could be confused once lane 1 is cut\n"
 
@@ -916,8 +918,9 @@ test "removing the sample with the short tag lets the sheet be cut" with scenari
 
 // Going by the cut indexes, d would be blamed on a.
 test "a returned sample keeps the reason that was approved" with scenarios {
-  with_options("--lanes 1", () => {
-    sheet = approve_pool("ann", "6 1", ["a AAAAAA 1", "b CCCATT 1", "c GGGG 1", "d CAAATT 1"])
+  with_server("--lanes 1", () => {
+    submit("ann", "6 1", ["a AAAAAA 1", "b CCCATT 1", "c GGGG 1", "d CAAATT 1"])
+    sheet = approve("ann")
     expect sheet.contains("\ntag-clash,d,b\n")
     expect ask("ann", "SHEET even") == with_rows(sheet, ["1,a,AAAA,1", "1,b,CCCA,1", "1,c,GGGG,1"])
   })
@@ -929,22 +932,13 @@ fn send_without_reading(connection: Str, line: Str) {
   expect write_bytes(connection, "{line}\n", 0s).bytes() == ""
 }
 
-// Each sample has the longest name, and is too large for a lane, which makes it quick to plan.
-fn bulky_samples(from: Size, to: Size) -> Text {
-  List.filled_by(to - from, at => "ADD {(from + at).zero_pad(64)} ACGT 101\n").join("")
-}
-
-// Submits 1,000 samples, whose sheet is more than the simulated network's 64 KB can hold.
-fn begin_with_long_sheet(connection: Str) {
-  begin(connection)
-  for from in 0..1000 by 250 {
-    expect ask(connection, bulky_samples(from, from + 250)).ends_with(" samples={from + 250}\n")
-  }
-}
+// Their sheet is more than the simulated network's 64 KB can hold. Each has the longest name, and
+// is too large for the small machine's lanes, which makes it quick to plan.
+fn bulky_samples() -> List<Text> { List.filled_by(1000, at => "{at.zero_pad(64)} ACGT 101") }
 
 test "a scientist may stop for five minutes partway through a long sheet" with scenarios {
-  with_server(() => {
-    begin_with_long_sheet("ann")
+  with_server(small_machine, () => {
+    submit("ann", "8 1", bulky_samples())
     send_without_reading("ann", "REVIEW")
     wait(5m)
     expect receive("ann").ends_with("OK draft lanes=0 placed=0 returned=1000\n")
@@ -954,11 +948,11 @@ test "a scientist may stop for five minutes partway through a long sheet" with s
 test "pauses of under half an hour, before or within any reply, change nothing" with scenarios {
   pause = each(90s, 29m)
   lines = ["CHECK", "REVIEW", "APPROVE", "SHEET", "SETTINGS 9 1", "QUIT"]
-  with_server(() => {
-    begin_with_long_sheet("prompt")
+  with_server(small_machine, () => {
+    submit("prompt", "8 1", bulky_samples())
     replies = lines.map(line => ask("prompt", line))
 
-    begin_with_long_sheet("slow")
+    submit("slow", "8 1", bulky_samples())
     for at, line in lines {
       // The server can't see when a short reply is read, so two pauses there would be one silence.
       if at == 0 or replies[at - 1].size > 64 << 10 { wait(pause) }
@@ -970,8 +964,8 @@ test "pauses of under half an hour, before or within any reply, change nothing" 
 }
 
 test "a client that leaves a sheet unread for over half an hour is cut off" with scenarios {
-  with_server(() => {
-    begin_with_long_sheet("ann")
+  with_server(small_machine, () => {
+    submit("ann", "8 1", bulky_samples())
     send_without_reading("ann", "REVIEW")
     wait(31m)
     expect not receive("ann").contains("OK draft")
@@ -982,20 +976,19 @@ test "the largest submission can be sent whole before any reply is read" with sc
   tag = "ACGT".repeat(8)
   tag_word = each(tag, "{tag}+{tag}")
   additions = List.filled_by(4096, at => "ADD {at.zero_pad(64)} {tag_word} 1000000000000000\r\n")
-  with_server(() => {
+  with_server(small_machine, () => {
     client = net.connect("127.0.0.1", 8090)
     client.add("SETTINGS 8 1\n{additions.join("")}QUIT\n")
-    var replies = List<u8>()
-    while client.next() is some(piece) { replies.append(piece) }
-    expect replies.ends_with(" samples=4096\nOK bye\n")
+    expect read_to_end(client).ends_with(" samples=4096\nOK bye\n")
   })
 }
 
 // ## Ending the dialogue
 
-// Submits and approves a pool that takes one lane.
-fn whole_submission(size: Size) -> Text {
-  additions = List.filled_by(size, at => "ADD sample_{at} {nth_tag(at, 8)} 1000\n")
+// The commands that submit and approve a pool that takes one lane, for a client that sends them all
+// before it reads.
+fn commands_for(size: Size) -> Text {
+  additions = named("sample_", one_tag_plate(size, 1000)).map(sample => "ADD {sample}\n")
   "SETTINGS 8 0\n{additions.join("")}REVIEW\nAPPROVE\n"
 }
 
@@ -1007,7 +1000,7 @@ fn read_to_end(client: net.Conn) -> Text {
 }
 
 test "a last line with no newline isn't carried out" with scenarios {
-  with_options("", () => {
+  with_server("", () => {
     client = net.connect("127.0.0.1", 8090)
     client.add("SETTINGS 8 1\nADD a ACGTACGT 100\nADD b CCCCCCCC 10")
     Net.shutdown(client)
@@ -1017,9 +1010,9 @@ test "a last line with no newline isn't carried out" with scenarios {
 
 test "a blank line after QUIT doesn't lose the replies that are unread" with scenarios {
   size = each(10, 1536)
-  with_options("", () => {
+  with_server("", () => {
     client = net.connect("127.0.0.1", 8090)
-    client.add("{whole_submission(size)}QUIT\n")
+    client.add("{commands_for(size)}QUIT\n")
     wait(4s)
     client.add("\n")
     wait(2s)
@@ -1033,13 +1026,13 @@ test "however a dialogue ends, a client that pauses hears just what a prompt one
     "EHLO there\n",
     "x".repeat(2000),
     "QUIT\n",
-    "{whole_submission(3)}QUIT\n",
-    "{whole_submission(100)}{"SHEET\n".repeat(50)}QUIT\n",  // The network can't hold the replies.
+    "{commands_for(3)}QUIT\n",
+    "{commands_for(100)}{"SHEET\n".repeat(50)}QUIT\n",  // The network can't hold the replies.
   )
   afterwards = each("", "\n", "SHEET\nSHE", "x".repeat(100_000))
   pause = each(3s, 14m)
   closes_sending_side = each(false, true)
-  with_options("", () => {
+  with_server("", () => {
     prompt = net.connect("127.0.0.1", 8090)
     prompt.add(commands)
     expected = read_to_end(prompt)
