@@ -18,7 +18,7 @@ data Options {
 Options is cli.Cli { tag2_direction as "--tag2-direction" }
 
 // The exit code is 2 for a bad option, and 1 for any other failure.
-fn main() {
+pub fn main() {
   Options { listen: address, lanes, lane_capacity, max_tag_length, tag2_direction } =
     cli.read<Options>("pool")
   machine = Sequencer { lanes, lane_capacity, max_tag_length, tag2_direction }
