@@ -210,7 +210,7 @@ test "the random dialogues reach each kind of reply that's judged" {
   expect ["identical", "similar", "shortened"].all(cause => heard.contains(" cause={cause} "))
 }
 
-test "the dialogues with second tags reach each kind of reply that's new with them" {
+test "the dialogues with second tags reach their causes, both directions and an empty Index2" {
   heard = List.filled_by(20, seed => hold_dialogue(u32(seed), has_second_tags: true)).join("")
   for part in ["=tag2-unread ", "=tag2-missing ", "+2 read=", ",forward\n", ",reverse\n", ",,"] {
     expect heard.contains(part)
@@ -334,24 +334,16 @@ test "CHECK lists 4,096 clashes at most, each once, and counts them all" {
 
 // A shutdown cancels the work that's still running when its time is up.
 test "work that's canceled is refused as busy, and changes nothing" {
-  line = each("CHECK", "CHECK a", "REVIEW")
+  line = each("CHECK", "CHECK a", "REVIEW", "SHEET even")
   var session = Scientist(2).session
   for earlier in ["ADD a AAA 1", "REVIEW", "APPROVE"] {
     _ = session.say(earlier)
+    if line == "SHEET even" and earlier != "APPROVE" { continue }  // It has no work to do yet.
     before = session
     reply = tasks.cancel_when(() => session.say(line), () => {})
     expect reply == "ERR busy try again later\n"
     expect session == before
   }
-}
-
-test "a canceled SHEET even is refused as busy too" {
-  var session = Scientist(2).session
-  for line in ["ADD a AAA 1", "REVIEW", "APPROVE"] { _ = session.say(line) }
-  before = session
-  expect tasks.cancel_when(() => session.say("SHEET even"), () => {})
-    == "ERR busy try again later\n"
-  expect session == before
 }
 
 test "any words after a command get a reply that ends properly" (words: List<Text>) {
