@@ -1,11 +1,11 @@
 // Ends a dialogue with the built server while its replies are unread, and reads them with pauses.
 // The simulated network can't show this, since it never drops what a closed socket still holds.
-// PROGRAM is the server's path, and PORT is a free port. slow/pauses.sh makes the pauses long.
-import exec
+// slow/pauses.sh makes the pauses long.
 import net
-import settings
 import tasks
+import ./support/client { Until, read }
 import ./support/kit { nth_tag }
+import ./support/server
 
 const pool_size = 1536
 
@@ -15,16 +15,6 @@ const sheets = 5
 
 type Ending = quit | lines_after_quit | half_close | quit_and_half_close | silence
 
-// Reads until it has that many bytes, or the server has closed the connection.
-fn read_up_to(client: net.Conn, size: Int) -> Text {
-  var replies = ""
-  while replies.size < size and tasks.limit_waits(60s, () => client.next()) is some(piece) {
-    replies.add(piece.utf8_lossy())
-  }
-
-  replies
-}
-
 fn check_ending(port: net.Port, ending: Ending, pause: Duration) {
   additions = List.filled_by(pool_size, at => "ADD sample_{at} {nth_tag(at, 8)} 1000\n")
   client = net.connect("127.0.0.1", port)
@@ -33,11 +23,11 @@ fn check_ending(port: net.Port, ending: Ending, pause: Duration) {
   if ending is :half_close | :quit_and_half_close { Net.shutdown(client) }
 
   var replies = ""
-  for size in [60_000, Int.max_value()] {
+  for until in [Until.size(60_000), :closed] {
     _ = tasks.sleep(pause)
     if ending is :lines_after_quit { client.add("\nSHEET\n") }
     _ = tasks.sleep(2s)
-    replies.add(read_up_to(client, size))
+    replies.add(read(client, until, patience: 60s))
   }
 
   goodbye = match ending {
@@ -55,16 +45,12 @@ fn check_ending(port: net.Port, ending: Ending, pause: Duration) {
 }
 
 fn main() {
-  program = Env.get("PROGRAM") else panic("PROGRAM isn't set")
-  port = settings.port("PORT") else panic("PORT isn't set")
-  command = exec.any_program(program, ["--listen", "127.0.0.1:{port}"])
-  :started(server) = exec.start(command, exec.Start { output: :pipe, error: :inherit })
-    else panic("the server didn't start")
-  if Exec.stream(server, :output)?.next() is none { panic("the server didn't start") }
+  running = server.start()
+  port = running.port
 
   // Silence only ends a dialogue after half an hour.
   is_long = Env.get("LONG_PAUSES") is not none
   endings = Ending.all.filter(ending => is_long or ending is not :silence)
   _ = tasks.map(endings, ending => check_ending(port, ending, if is_long { 20m } else { 4s }))
-  if exec.stop(server, :term, 10s) is not :exited(0) { panic("the server didn't stop cleanly") }
+  running.stop()
 }

@@ -1,10 +1,9 @@
-// Sends the built server the largest pool with two tags, whole, before reading any reply. PROGRAM
-// is its path, and PORT is a free port.
-import exec
+// Sends the built server the largest pool with two tags, whole, before reading any reply.
 import net
 import random
-import settings
+import ./support/client { read }
 import ./support/kit { draw_tag }
+import ./support/server
 
 const pool_size = 4096
 
@@ -12,20 +11,6 @@ fn other_strand(tag: Str) -> Text {
   var backwards = ""
   for letter in tag.lower_ascii().chars { backwards = "{letter}{backwards}" }
   backwards.replace("a", "T").replace("t", "A").replace("c", "G").replace("g", "C")
-}
-
-// `stet test --scripts` gives a development build, which is too slow to time, so only
-// slow/timed.sh sets TIMED.
-fn read_all_replies(client: net.Conn) -> Text {
-  is_timed = Env.get("TIMED") is not none
-  var replies = "", last_heard = Clock.monotonic()
-  while client.next() is some(piece) {
-    if is_timed and Clock.monotonic() - last_heard >= 10s { panic("a reply took ten seconds") }
-    last_heard = Clock.monotonic()
-    replies.add(piece.utf8_lossy())
-  }
-
-  replies
 }
 
 fn submit(port: net.Port) {
@@ -38,7 +23,10 @@ fn submit(port: net.Port) {
 
   client = net.connect("127.0.0.1", port)
   client.add("{commands}CHECK\nREVIEW\nAPPROVE\nQUIT\n")
-  replies = read_all_replies(client)
+
+  // `stet test --scripts` gives a development build, which is too slow to time, so only
+  // slow/timed.sh sets TIMED.
+  replies = read(client, :closed, patience: if Env.get("TIMED") is none { forever } else { 10s })
 
   // There's also the greeting, and five commands besides the ADDs.
   if replies.lines().count(line => line.starts_with("OK ")) != pool_size + 6 {
@@ -77,20 +65,7 @@ fn are_near(first: Str, second: Str) -> Bool {
 }
 
 fn main() {
-  program = Env.get("PROGRAM") else panic("PROGRAM isn't set")
-  port = settings.port("PORT") else panic("PORT isn't set")
-  command = exec.any_program(program, [
-    "--listen",
-    "127.0.0.1:{port}",
-    "--lanes",
-    "64",
-    "--tag2-direction",
-    "reverse",
-  ])
-  :started(server) = exec.start(command, exec.Start { output: :pipe, error: :inherit })
-    else panic("the server didn't start")
-  if Exec.stream(server, :output)?.next() is none { panic("the server didn't start") }
-
-  submit(port)
-  if exec.stop(server, :term, 10s) is not :exited(0) { panic("the server didn't stop cleanly") }
+  running = server.start("--lanes 64 --tag2-direction reverse")
+  submit(running.port)
+  running.stop()
 }
